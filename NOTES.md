@@ -1,0 +1,22 @@
+# Notes
+
+## Open questions about the spec
+- **Should the full list be tried first?** The spec says "given a full list that fails", so it's
+  taken on trust and never proposed, which saves the largest trial. If it doesn't fail, and no
+  subset does either, the search ends with the full list.
+- **Are two equal items the same change?** Items may be of any type, so they're never compared. A
+  subset is a set of positions, and a list with duplicates can give two proposals that look alike.
+
+## Rules that must always hold
+1. Every subset that I'm shown is made of my own items, in their original order, with none repeated.
+2. Whenever I stop, the current set is the full list or a subset that I said fails.
+3. When the search ends, I've tried dropping each single item of the result, and none of those
+   trials failed.
+4. I'm never asked about the same subset twice.
+5. The search ends after at most quadratically many trials, whatever I answer.
+6. A lone culprit takes logarithmically many trials, if I can judge each subset.
+
+## Other rules
+- A subset that can't be judged is treated as one that passes: it's not adopted, and not retried.
+- The empty subset is proposed like any other. If it fails, the result is empty.
+- An empty list is finished from the start.

@@ -1,0 +1,3 @@
+// Narrows a failing list of changes down by delta debugging.
+
+pub module
