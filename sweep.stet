@@ -1,0 +1,40 @@
+// Decides which items to try dropping next.
+//
+// A sweep goes through the current set a chunk at a time. The first sweep's chunks are halves, and
+// each later sweep's are half as wide, down to single items. Dropping an item can make another one
+// needless, so the sweep of single items is repeated until it drops nothing.
+//
+// A sweep runs from the back, since later changes tend to depend on earlier ones, and so have to be
+// dropped first. That also means that a drop never moves the items that the sweep has yet to reach.
+
+// One or more neighbouring items, as a range of indexes into the current set.
+pub data Chunk { start: Size, end: Size } where start < end
+
+pub type Sweep {
+  pub readonly width: Size,
+  // The sweep has yet to pass the items before this index.
+  pub readonly end: Size,
+  pub readonly has_dropped: Bool = false,
+} where width >= 1 and end >= 1
+
+// Starts on a set of this size. Returns none if it's empty.
+pub fn Sweep.first(size: Size) -> Sweep? { narrower_than(size, size) }
+
+pub fn Sweep.chunk(self) -> Chunk { Chunk { start: max(@end - @width, 0), end: @end } }
+
+// Moves past the chunk, into a new sweep if need be. Returns none when the last sweep is over.
+// `size` is that of the current set, after any drop.
+pub fn Sweep.next(self, size: Size, was_dropped: Bool) -> Sweep? {
+  has_dropped = @has_dropped or was_dropped
+  if @end > @width {
+    return Sweep { width: @width, end: @end - @width, has_dropped }
+  }
+
+  if @width > 1 or has_dropped { narrower_than(@width, size) } else { none }
+}
+
+// Starts a sweep whose chunks are half as wide. Half of 1 rounds up to 1.
+fn narrower_than(width: Size, size: Size) -> Sweep? {
+  if size == 0 { return none }
+  Sweep { width: (min(width, size) + 1) / 2, end: size }
+}
