@@ -1,0 +1,59 @@
+data Trial { subset: List<Size>, verdict: Verdict }
+
+// Runs a search to its end, and checks it against the spec's rules on the way. It keeps its own
+// record of the trials, and uses none of the search's.
+fn run_checked(size: Size, judge: fn([Size]) -> Verdict) -> (List<Size>, List<Trial>) {
+  var search = Search.new(size), trials = List<Trial>()
+  var last_failing = List<Size>.filled_by(size, position => position)
+  expect search.current == last_failing
+
+  while search.proposal() is some(subset) {
+    expect not search.is_finished()
+    expect subset.size < last_failing.size
+    expect subset == last_failing.filter(position => subset.has(position))
+
+    verdict = judge(subset)
+    search.report(verdict)
+    if verdict is :failed { last_failing = subset }
+    trials.push(Trial { subset, verdict })
+    expect search.current == last_failing
+  }
+
+  expect search.is_finished()
+  for dropped in last_failing {
+    rest = last_failing.filter(position => position != dropped)
+    expect trials.any(trial => trial.subset == rest and trial.verdict is not :failed)
+  }
+
+  (last_failing, trials)
+}
+
+fn fails_if(condition: Bool) -> Verdict {
+  if condition { :failed } else { :passed }
+}
+
+test "an empty list needs no trials" { expect run_checked(0, _ => :failed) == ([], []) }
+
+test "a last item is only kept if the empty subset doesn't fail" {
+  expect run_checked(1, _ => :passed).0 == [0]
+  expect run_checked(each(1, 2, 7), _ => :failed).0 == []
+}
+
+test "everything is kept if no subset fails" {
+  verdict = each(Verdict.passed, :unresolved)
+  expect run_checked(5, _ => verdict).0 == [0, 1, 2, 3, 4]
+}
+
+test "culprits that only fail together are found, wherever they are" {
+  for mask in 0..256 {
+    culprits = List<Size>.filled_by(8, position => position).filter(at => ((mask >> at) & 1) == 1)
+    expect run_checked(8, subset => fails_if(culprits.all(at => subset.has(at)))).0 == culprits
+  }
+}
+
+type SmallSize = Int where 0 <= it <= 40
+
+test "the rules hold for any verdicts" (size: SmallSize, verdicts: List<Verdict>) {
+  var left = copy verdicts
+  _ = run_checked(size, _ => left.pop() else :passed)
+}
