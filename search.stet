@@ -1,5 +1,6 @@
 // The search itself. It knows the items only by their positions in the full list.
 
+import ./needed { Needed }
 import ./sweep { Sweep }
 
 pub type Verdict =
@@ -14,10 +15,12 @@ pub type Search {
   pub readonly current: List<Size>,
   // This is none once the search has finished.
   sweep: Sweep?,
+  needed: Needed,
 }
 
 pub fn Search.new(size: Size) -> Search {
-  Search { current: List.filled_by(size, position => position), sweep: Sweep.first(size) }
+  current = List<Size>.filled_by(size, position => position)
+  Search { current, sweep: Sweep.first(size), needed: Needed.new() }
 }
 
 pub fn Search.is_finished(self) -> Bool { @sweep is none }
@@ -34,6 +37,15 @@ pub fn Search.report(edit self, verdict: Verdict) {
 
   sweep = @sweep else never
   chunk = sweep.chunk()
-  if verdict is :failed { @current.remove_range(chunk.start, chunk.end) }
+  if verdict is :failed {
+    @current.remove_range(chunk.start, chunk.end)
+    @needed.follow_drop(chunk)
+  } else {
+    @needed.add(chunk)
+  }
+
   @sweep = sweep.next(@current.size, was_dropped: verdict is :failed)
+  while @sweep is some(ahead) and @needed.has(ahead.chunk()) {
+    @sweep = ahead.next(@current.size, was_dropped: false)
+  }
 }

@@ -11,6 +11,7 @@ fn run_checked(size: Size, judge: fn([Size]) -> Verdict) -> (List<Size>, List<Tr
     expect not search.is_finished()
     expect subset.size < last_failing.size
     expect subset == last_failing.filter(position => subset.has(position))
+    expect trials.all(trial => trial.subset != subset)
 
     verdict = judge(subset)
     search.report(verdict)
@@ -56,4 +57,27 @@ type SmallSize = Int where 0 <= it <= 40
 test "the rules hold for any verdicts" (size: SmallSize, verdicts: List<Verdict>) {
   var left = copy verdicts
   _ = run_checked(size, _ => left.pop() else :passed)
+}
+
+// Each run changes the last :passed of the run before to :failed, so every path is taken once.
+test "the rules hold for every way that a short search can go" {
+  size = each(0..=7)
+  var script = List<Verdict>()
+  loop {
+    var left = script.reversed()
+    script = run_checked(size, _ => left.pop() else :passed).1.map(trial => trial.verdict)
+    last_pass = script.find_last_where(verdict => verdict is :passed) else break
+    script.truncate(last_pass)
+    script.push(:failed)
+  }
+}
+
+test "a subset isn't proposed again after the set around it has shrunk" {
+  (_, trials) = run_checked(4, subset => fails_if(subset.has(0) and subset.has(3)))
+  expect trials.map(trial => trial.subset)
+    == [[0, 1], [2, 3], [0, 1, 2], [0, 1, 3], [0, 3], [3], [0]]
+
+  // Once 3 has gone, dropping 2 would give [0, 1] again.
+  (_, others) = run_checked(4, subset => fails_if(subset.has(1) and subset.has(2)))
+  expect others.map(trial => trial.subset) == [[0, 1], [2, 3], [0, 1, 2], [0, 2], [1, 2], [1], [2]]
 }
