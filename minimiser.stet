@@ -1,3 +1,50 @@
-// Narrows a failing list of changes down by delta debugging.
+// Narrows a failing list of changes down by delta debugging. It proposes subsets and takes the
+// caller's verdicts, until it has a failing set from which no single item can be dropped.
 
 pub module
+
+import ./search { Search }
+
+// What the caller found when it tried a subset: `:failed`, `:passed` or `:unresolved`.
+pub type Verdict = search.Verdict
+
+// A search that's driven one trial at a time. Items are told apart by their positions, and are
+// never compared.
+pub type Minimiser<T> {
+  // The full list, as it was given.
+  pub readonly items: List<T>,
+  search: Search,
+}
+
+// Starts on a list that the caller has seen to fail. The full list is never proposed.
+pub fn Minimiser.new(take items: List<T>) -> Minimiser<T> {
+  size = items.size
+  Minimiser { items, search: Search.new(size) }
+}
+
+// Returns the subset to try next, in the original order, or none if the search has finished. It
+// stays the same until its verdict is reported.
+pub fn Minimiser.proposal<T: Copy>(self) -> List<T>? { pick(@items, try @proposal_positions()) }
+
+// Takes the verdict on the proposal. Only `:failed` changes the current set.
+pub fn Minimiser.report(edit self, verdict: Verdict) {
+  require not @is_finished()
+
+  @search.report(verdict)
+}
+
+// Returns the smallest subset that has failed so far, which is the full list at first.
+pub fn Minimiser.current<T: Copy>(self) -> List<T> { pick(@items, @current_positions()) }
+
+// Whether dropping each single item of the current set has been tried, with no failure.
+pub fn Minimiser.is_finished(self) -> Bool { @search.is_finished() }
+
+// The proposal as positions in `items`, for items that can't be copied or are too large to.
+pub fn Minimiser.proposal_positions(self) -> List<Size>? { @search.proposal() }
+
+// The current set as positions in `items`.
+pub fn Minimiser.current_positions(self) -> [Size] { @search.current }
+
+fn pick<T: Copy>(items: [T], positions: [Size]) -> List<T> {
+  positions.map(position => items[position])
+}
