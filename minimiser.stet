@@ -16,6 +16,22 @@ pub type Minimiser<T> {
   search: Search,
 }
 
+pub data Progress {
+  // The sizes of the full list and of the current set.
+  total: Size,
+  remaining: Size,
+  // How many verdicts have been reported, and how many of those were `:unresolved`.
+  trials: Int,
+  unresolved: Int,
+}
+
+Progress is Shown {
+  fn text(self) -> Text {
+    summary = "{@remaining} of {@total} left after {@trials.with_noun("trial", "trials")}"
+    if @unresolved == 0 { summary } else { "{summary} ({@unresolved} unresolved)" }
+  }
+}
+
 // Starts on a list that the caller has seen to fail. The full list is never proposed.
 pub fn Minimiser.new(take items: List<T>) -> Minimiser<T> {
   size = items.size
@@ -38,6 +54,15 @@ pub fn Minimiser.current<T: Copy>(self) -> List<T> { pick(@items, @current_posit
 
 // Whether dropping each single item of the current set has been tried, with no failure.
 pub fn Minimiser.is_finished(self) -> Bool { @search.is_finished() }
+
+pub fn Minimiser.progress(self) -> Progress {
+  Progress {
+    total: @items.size,
+    remaining: @search.current.size,
+    trials: @search.trials,
+    unresolved: @search.unresolved_trials,
+  }
+}
 
 // The proposal as positions in `items`, for items that can't be copied or are too large to.
 pub fn Minimiser.proposal_positions(self) -> List<Size>? { @search.proposal() }

@@ -59,3 +59,16 @@ test "a verdict with no proposal panics" {
     minimiser.report(:failed)
   }) fails tasks.StopReport { .. }
 }
+
+test "progress counts what's left, and the trials so far" {
+  var minimiser = Minimiser<Int>.new([1, 2, 3, 4])
+  expect "{minimiser.progress()}" == "4 of 4 left after 0 trials"
+
+  minimiser.report(:failed)
+  expect "{minimiser.progress()}" == "2 of 4 left after 1 trial"
+
+  minimiser.report(:unresolved)
+  minimiser.report(:passed)
+  expect minimiser.progress() == Progress { total: 4, remaining: 2, trials: 3, unresolved: 1 }
+  expect "{minimiser.progress()}" == "2 of 4 left after 3 trials (1 unresolved)"
+}

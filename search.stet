@@ -16,6 +16,8 @@ pub type Search {
   // This is none once the search has finished.
   sweep: Sweep?,
   needed: Needed,
+  pub readonly trials: Int = 0,
+  pub readonly unresolved_trials: Int = 0,
 }
 
 pub fn Search.new(size: Size) -> Search {
@@ -34,6 +36,9 @@ pub fn Search.proposal(self) -> List<Size>? {
 // Takes the verdict on the proposal, and moves on to the next one.
 pub fn Search.report(edit self, verdict: Verdict) {
   require not @is_finished()
+
+  @trials += 1
+  if verdict is :unresolved { @unresolved_trials += 1 }
 
   sweep = @sweep else never
   chunk = sweep.chunk()

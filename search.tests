@@ -18,6 +18,8 @@ fn run_checked(size: Size, judge: fn([Size]) -> Verdict) -> (List<Size>, List<Tr
     if verdict is :failed { last_failing = subset }
     trials.push(Trial { subset, verdict })
     expect search.current == last_failing
+    expect search.trials == trials.size
+    expect search.unresolved_trials == trials.count(trial => trial.verdict is :unresolved)
   }
 
   expect search.is_finished()
