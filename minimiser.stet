@@ -8,6 +8,14 @@ import ./search { Search }
 // What the caller found when it tried a subset: `:failed`, `:passed` or `:unresolved`.
 pub type Verdict = search.Verdict
 
+// Runs a whole search on a list that the caller has seen to fail, and returns the items that are
+// left. If `judge` itself fails, so does this call. Use a Minimiser to keep what was found by then.
+pub fn minimise<T: Copy, E>(items: [T], judge: fn([T]) -> Verdict fails E) -> List<T> fails E {
+  var narrowing = Search.new(items.size)
+  while narrowing.proposal() is some(positions) { narrowing.report(judge(pick(items, positions))) }
+  pick(items, narrowing.current)
+}
+
 // A search that's driven one trial at a time. Items are told apart by their positions, and are
 // never compared.
 pub type Minimiser<T> {

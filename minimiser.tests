@@ -72,3 +72,34 @@ test "progress counts what's left, and the trials so far" {
   expect minimiser.progress() == Progress { total: 4, remaining: 2, trials: 3, unresolved: 1 }
   expect "{minimiser.progress()}" == "2 of 4 left after 3 trials (1 unresolved)"
 }
+
+test "minimise gets past subsets that can't be judged" {
+  // Each change only builds on top of the one before it.
+  left = minimise(List.filled_by(50, change => change), changes => {
+    if changes.last() is some(newest) and newest >= changes.size { return :unresolved }
+    fails_if(changes.has(3))
+  })
+
+  expect left == [0, 1, 2, 3]
+}
+
+data OutOfTime {}
+
+test "minimise stops at its judge's first failure" {
+  var calls = 0
+  expect minimise([1, 2, 3, 4], _ => {
+    calls += 1
+    if calls == 2 { fail OutOfTime {} }
+    :passed
+  }) fails OutOfTime {}
+
+  expect calls == 2
+}
+
+// Each subset of five items has a verdict of its own, so a larger set may pass where a smaller
+// fails.
+test "for any repeatable judge, the result fails and needs each item" (verdicts: [Verdict; 31]) {
+  left = minimise([1, 2, 4, 8, 16], bits => verdicts[bits.sum()])
+  expect left.sum() == 31 or verdicts[left.sum()] is :failed
+  expect left.all(bit => verdicts[left.sum() - bit] is not :failed)
+}
