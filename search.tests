@@ -22,7 +22,7 @@ fn run_checked(size: Size, judge: fn([Size]) -> Verdict) -> (List<Size>, List<Tr
     expect search.unresolved_trials == trials.count(trial => trial.verdict is :unresolved)
   }
 
-  expect search.is_finished()
+  expect search.is_finished() and trials.size <= size * size
   for dropped in last_failing {
     rest = last_failing.filter(position => position != dropped)
     expect trials.any(trial => trial.subset == rest and trial.verdict is not :failed)
@@ -82,4 +82,46 @@ test "a subset isn't proposed again after the set around it has shrunk" {
   // Once 3 has gone, dropping 2 would give [0, 1] again.
   (_, others) = run_checked(4, subset => fails_if(subset.has(1) and subset.has(2)))
   expect others.map(trial => trial.subset) == [[0, 1], [2, 3], [0, 1, 2], [0, 2], [1, 2], [1], [2]]
+}
+
+// The number of times that a list of this size can be halved, rounding up, before one item is left.
+fn halvings(size: Size) -> Int {
+  var count = 0
+  while (1 << count) < size { count += 1 }
+  count
+}
+
+fn trials_to_find(culprits: [Size], size: Size) -> Int {
+  var search = Search.new(size)
+  while search.proposal() is some(subset) {
+    search.report(fails_if(culprits.all(culprit => subset.has(culprit))))
+  }
+
+  expect search.current == culprits
+  search.trials
+}
+
+test "a lone culprit takes two trials for each halving, and one for the empty subset" {
+  for size in 1..=130 {
+    for culprit in 0..size {
+      expect trials_to_find([culprit], size) <= 2 * halvings(size) + 1
+    }
+  }
+
+  expect trials_to_find([each(0, 33_333, 50_000, 99_999)], 100_000) <= 35
+}
+
+test "a few culprits take logarithmically many trials each" {
+  expect trials_to_find([17, 2500, 2501, 7000, 9999], 10_000) <= 5 * 2 * halvings(10_000)
+}
+
+// An odd item can only go once the odd ones before it have, so each sweep drops just one.
+test "items that can only go from front to back take quadratically many trials" {
+  (left, trials) = run_checked(40, subset => {
+    missing = List<Size>.filled_by(40, position => position).filter(at => not subset.has(at))
+    fails_if(missing == List<Size>.filled_by(missing.size, index => 2 * index + 1))
+  })
+
+  expect left == List<Size>.filled_by(20, index => 2 * index)
+  expect 40 * 40 / 4 <= trials.size <= 40 * 40
 }
