@@ -10,7 +10,11 @@ pub type Verdict =
   // The subset can't be judged, as when it doesn't build or it breaks in some other way.
   | unresolved
 
+// A proposal, and the verdict that was reported for it.
+pub spec data Trial { subset: List<Size>, verdict: Verdict }
+
 pub type Search {
+  pub readonly total: Size,
   // The smallest subset that's known to fail.
   pub readonly current: List<Size>,
   // This is none once the search has finished.
@@ -18,17 +22,32 @@ pub type Search {
   needed: Needed,
   pub readonly trials: Int = 0,
   pub readonly unresolved_trials: Int = 0,
+  pub readonly history: ProofOnly<List<Trial>> = proof_only([]),
 }
+  claim is_in_order(@current, @total)
+  // The current set is the full list, or a subset that was reported to fail.
+  claim is_full_list(@current, @total)
+    or any trial in @history { trial.subset == @current and trial.verdict is :failed }
+  claim if @sweep is some(sweep) { sweep.end <= @current.size }
+  claim @trials == @history.size
 
 pub fn Search.new(size: Size) -> Search {
+  claim result.total == size and is_full_list(result.current, size) and result.history.size == 0
+
   current = List<Size>.filled_by(size, position => position)
-  Search { current, sweep: Sweep.first(size), needed: Needed.new() }
+  Search { total: size, current, sweep: Sweep.first(size), needed: Needed.new() }
 }
 
 pub fn Search.is_finished(self) -> Bool { @sweep is none }
 
 // Returns the subset that's waiting for a verdict, or none if the search has finished.
 pub fn Search.proposal(self) -> List<Size>? {
+  claim (result is none) == @is_finished()
+  claim if result is some(subset) { is_in_order(subset, @total) and subset.size < @current.size }
+  claim if result is some(subset) {
+    every position in subset { @current.has(position) }
+  }
+
   chunk = (try @sweep).chunk()
   @current[..chunk.start] + @current[chunk.end..]
 }
@@ -36,12 +55,17 @@ pub fn Search.proposal(self) -> List<Size>? {
 // Takes the verdict on the proposal, and moves on to the next one.
 pub fn Search.report(edit self, verdict: Verdict) {
   require not @is_finished()
+  claim (old self).proposal() is some(subset)
+    and @history == old @history + [Trial { subset, verdict }]
+    and @current == if verdict is :failed { subset } else { old @current }
+  claim @total == old @total
 
   @trials += 1
   if verdict is :unresolved { @unresolved_trials += 1 }
 
   sweep = @sweep else never
   chunk = sweep.chunk()
+  @history = proof_only(@history + [Trial { subset: chunk.cut_from(@current), verdict }])
   if verdict is :failed {
     @current.remove_range(chunk.start, chunk.end)
     @needed.follow_drop(chunk)
@@ -53,4 +77,15 @@ pub fn Search.report(edit self, verdict: Verdict) {
   while @sweep is some(ahead) and @needed.has(ahead.chunk()) {
     @sweep = ahead.next(@current.size, was_dropped: false)
   }
+}
+
+// These are positions in a list of `total` items, in their original order and with none repeated.
+pub spec fn is_in_order(positions: [Size], total: Int) -> Bool {
+  every j in 0..positions.size {
+    positions[j] < total and every i in 0..j { positions[i] < positions[j] }
+  }
+}
+
+pub spec fn is_full_list(positions: [Size], total: Int) -> Bool {
+  positions.size == total and every i in 0..total { positions[i] == i }
 }

@@ -1,9 +1,9 @@
-data Trial { subset: List<Size>, verdict: Verdict }
+data SeenTrial { subset: List<Size>, verdict: Verdict }
 
 // Runs a search to its end, and checks it against the spec's rules on the way. It keeps its own
 // record of the trials, and uses none of the search's.
-fn run_checked(size: Size, judge: fn([Size]) -> Verdict) -> (List<Size>, List<Trial>) {
-  var search = Search.new(size), trials = List<Trial>()
+fn run_checked(size: Size, judge: fn([Size]) -> Verdict) -> (List<Size>, List<SeenTrial>) {
+  var search = Search.new(size), trials = List<SeenTrial>()
   var last_failing = List<Size>.filled_by(size, position => position)
   expect search.current == last_failing
 
@@ -16,7 +16,7 @@ fn run_checked(size: Size, judge: fn([Size]) -> Verdict) -> (List<Size>, List<Tr
     verdict = judge(subset)
     search.report(verdict)
     if verdict is :failed { last_failing = subset }
-    trials.push(Trial { subset, verdict })
+    trials.push(SeenTrial { subset, verdict })
     expect search.current == last_failing
     expect search.trials == trials.size
     expect search.unresolved_trials == trials.count(trial => trial.verdict is :unresolved)

@@ -10,6 +10,13 @@
 // One or more neighbouring items, as a range of indexes into the current set.
 pub data Chunk { start: Size, end: Size } where start < end
 
+// What's left of a list without this chunk.
+pub spec fn Chunk.cut_from(self, positions: [Size]) -> [Size] {
+  require @end <= positions.size
+
+  positions[..@start] + positions[@end..]
+}
+
 pub type Sweep {
   pub readonly width: Size,
   // The sweep has yet to pass the items before this index.
