@@ -4,9 +4,11 @@
 // current set only shrinks. So an earlier subset can only come up again while it's inside the
 // current set, and until then it's still the current set without one chunk.
 
+part proofs/needed
+
 import ./sweep { Chunk }
 
-pub type Needed { chunks: Set<Chunk> = Set() }
+pub type Needed { pub readonly chunks: Set<Chunk> = Set() }
 
 pub fn Needed.new() -> Needed { Needed {} }
 
@@ -17,12 +19,46 @@ pub fn Needed.add(edit self, chunk: Chunk) { @chunks.add(chunk) }
 // Follows the current set as it loses a chunk. A remembered chunk that surrounds that one gets
 // shorter. Any other is forgotten, since no later proposal could match its subset.
 pub fn Needed.follow_drop(edit self, dropped: Chunk) {
-  var shortened = Set<Chunk>()
+  claim @follows(old self, dropped)
+
+  var kept = Set<Chunk>()
   for chunk in @chunks {
-    if chunk.start <= dropped.start and dropped.end <= chunk.end and chunk != dropped {
-      shortened.add(Chunk { start: chunk.start, end: chunk.end - (dropped.end - dropped.start) })
-    }
+    if surrounds(chunk, dropped) { kept.add(shortened(chunk, dropped)) }
   }
 
-  @chunks = shortened
+  @chunks = kept
+}
+
+fn surrounds(outer: Chunk, inner: Chunk) -> Bool {
+  outer.start <= inner.start and inner.end <= outer.end and outer != inner
+}
+
+fn shortened(chunk: Chunk, dropped: Chunk) -> Chunk {
+  require surrounds(chunk, dropped)
+
+  Chunk { start: chunk.start, end: chunk.end - (dropped.end - dropped.start) }
+}
+
+// The rest of this file defines terms for the claims.
+
+// This is what the earlier memory becomes when a chunk is dropped.
+pub spec fn Needed.follows(self, earlier: Needed, dropped: Chunk) -> Bool {
+  (every chunk in earlier.chunks {
+    if surrounds(chunk, dropped) { @has(shortened(chunk, dropped)) }
+  })
+    and every chunk in @chunks {
+      any was in earlier.chunks { surrounds(was, dropped) and chunk == shortened(was, dropped) }
+    }
+}
+
+// Whether a subset can't be proposed, as it's the whole current set, or it holds an item that has
+// been dropped, or a remembered chunk stands for it.
+pub spec fn Needed.rules_out(self, subset: [Size], current: [Size]) -> Bool {
+  subset == current or is_out_of_reach(subset, current) or any chunk in @chunks {
+    chunk.end <= current.size and chunk.cut_from(current) == subset
+  }
+}
+
+spec fn is_out_of_reach(subset: [Size], current: [Size]) -> Bool {
+  any position in subset { not current.has(position) }
 }

@@ -28,7 +28,10 @@ pub type Search {
   // The current set is the full list, or a subset that was reported to fail.
   claim is_full_list(@current, @total)
     or any trial in @history { trial.subset == @current and trial.verdict is :failed }
-  claim if @sweep is some(sweep) { sweep.end <= @current.size }
+  claim if @sweep is some(sweep) {
+    sweep.end <= @current.size and not @needed.has(sweep.chunk())
+  }
+  claim every trial in @history { @needed.rules_out(trial.subset, @current) }
   claim @trials == @history.size
 
 pub fn Search.new(size: Size) -> Search {
@@ -48,7 +51,13 @@ pub fn Search.proposal(self) -> List<Size>? {
     every position in subset { @current.has(position) }
   }
 
+  // No subset is proposed twice.
+  claim if result is some(subset) {
+    every trial in @history { trial.subset != subset }
+  }
+
   chunk = (try @sweep).chunk()
+  proof needed.unknown_chunk_is_new(@needed, @current, chunk)
   @current[..chunk.start] + @current[chunk.end..]
 }
 
@@ -69,6 +78,9 @@ pub fn Search.report(edit self, verdict: Verdict) {
   if verdict is :failed {
     @current.remove_range(chunk.start, chunk.end)
     @needed.follow_drop(chunk)
+    prove every trial in old @history { @needed.rules_out(trial.subset, @current) } by {
+      needed.stays_ruled_out(old @needed, @needed, old @current, chunk, trial.subset)
+    }
   } else {
     @needed.add(chunk)
   }
