@@ -1,7 +1,7 @@
 // The search itself. It knows the items only by their positions in the full list.
 
 import ./needed { Needed }
-import ./sweep { Sweep }
+import ./sweep { Chunk, Sweep }
 
 pub type Verdict =
   // The subset shows the failure that's being narrowed down.
@@ -32,6 +32,10 @@ pub type Search {
     sweep.end <= @current.size and not @needed.has(sweep.chunk())
   }
   claim every trial in @history { @needed.rules_out(trial.subset, @current) }
+  claim every chunk in @needed.chunks {
+    chunk.end <= @current.size and did_not_fail(@history, chunk.cut_from(@current))
+  }
+  claim singles_are_needed(@needed, @sweep, @current.size)
   claim @trials == @history.size
 
 pub fn Search.new(size: Size) -> Search {
@@ -41,7 +45,15 @@ pub fn Search.new(size: Size) -> Search {
   Search { total: size, current, sweep: Sweep.first(size), needed: Needed.new() }
 }
 
-pub fn Search.is_finished(self) -> Bool { @sweep is none }
+pub fn Search.is_finished(self) -> Bool {
+  // By the end, dropping each single item has been tried, and didn't give the failure.
+  claim if result {
+    every at in 0..@current.size { did_not_fail(@history, @current.without(at)) }
+  }
+
+  prove every at in 0..@current.size { single(at).cut_from(@current) == @current.without(at) }
+  @sweep is none
+}
 
 // Returns the subset that's waiting for a verdict, or none if the search has finished.
 pub fn Search.proposal(self) -> List<Size>? {
@@ -81,12 +93,20 @@ pub fn Search.report(edit self, verdict: Verdict) {
     prove every trial in old @history { @needed.rules_out(trial.subset, @current) } by {
       needed.stays_ruled_out(old @needed, @needed, old @current, chunk, trial.subset)
     }
+
+    prove every kept in @needed.chunks {
+      kept.end <= @current.size and did_not_fail(old @history, kept.cut_from(@current))
+    } by {
+      needed.stands_for_earlier_subset(old @needed, @needed, old @current, chunk, kept)
+    }
   } else {
     @needed.add(chunk)
   }
 
   @sweep = sweep.next(@current.size, was_dropped: verdict is :failed)
   while @sweep is some(ahead) and @needed.has(ahead.chunk()) {
+    invariant singles_are_needed(@needed, @sweep, @current.size)
+
     @sweep = ahead.next(@current.size, was_dropped: false)
   }
 }
@@ -100,4 +120,25 @@ pub spec fn is_in_order(positions: [Size], total: Int) -> Bool {
 
 pub spec fn is_full_list(positions: [Size], total: Int) -> Bool {
   positions.size == total and every i in 0..total { positions[i] == i }
+}
+
+// Whether this subset was proposed, and was reported to pass or to be unresolved.
+pub spec fn did_not_fail(history: [Trial], subset: [Size]) -> Bool {
+  any trial in history { trial.subset == subset and trial.verdict is not :failed }
+}
+
+// The items that the last sweep has passed are each known to be needed.
+spec fn singles_are_needed(needed: Needed, sweep: Sweep?, size: Size) -> Bool {
+  first = match sweep {
+    none => 0
+    some(running) => if running.width == 1 and not running.has_dropped { running.end } else { size }
+  }
+
+  every at in first..size { needed.has(single(at)) }
+}
+
+spec fn single(at: Size) -> Chunk {
+  require at < 1 << 56
+
+  Chunk { start: at, end: at + 1 }
 }

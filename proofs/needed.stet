@@ -46,6 +46,30 @@ pub proof fn stays_ruled_out(
   }
 }
 
+// After a drop, each remembered chunk stands for a subset that one stood for before.
+pub proof fn stands_for_earlier_subset(
+  earlier: Needed,
+  later: Needed,
+  current: [Size],
+  dropped: Chunk,
+  chunk: Chunk,
+) {
+  require later.follows(earlier, dropped), later.has(chunk), dropped.end <= current.size
+  require every was in earlier.chunks { was.end <= current.size }
+  claim chunk.end <= dropped.cut_from(current).size
+  claim any was in earlier.chunks {
+    was.cut_from(current) == chunk.cut_from(dropped.cut_from(current))
+  }
+
+  prove every was in earlier.chunks {
+    if surrounds(was, dropped) {
+      shortened(was, dropped).cut_from(dropped.cut_from(current)) == was.cut_from(current)
+    }
+  } by {
+    shortening_keeps_subset(current, was, dropped)
+  }
+}
+
 proof fn shortening_keeps_subset(current: [Size], chunk: Chunk, dropped: Chunk) {
   require chunk.end <= current.size, surrounds(chunk, dropped)
   claim shortened(chunk, dropped).cut_from(dropped.cut_from(current)) == chunk.cut_from(current)
