@@ -1,7 +1,7 @@
 // The search itself. It knows the items only by their positions in the full list.
 
 import ./needed { Needed }
-import ./sweep { Chunk, Sweep }
+import ./sweep { Chunk, Sweep, most_trials }
 
 pub type Verdict =
   // The subset shows the failure that's being narrowed down.
@@ -37,6 +37,9 @@ pub type Search {
   }
   claim singles_are_needed(@needed, @sweep, @current.size)
   claim @trials == @history.size
+  // A search takes at most quadratically many trials.
+  claim @trials <= @total * @total
+  claim @trials + most_trials(@sweep, @current.size) <= @total * @total
 
 pub fn Search.new(size: Size) -> Search {
   claim result.total == size and is_full_list(result.current, size) and result.history.size == 0
@@ -80,6 +83,7 @@ pub fn Search.report(edit self, verdict: Verdict) {
     and @history == old @history + [Trial { subset, verdict }]
     and @current == if verdict is :failed { subset } else { old @current }
   claim @total == old @total
+  claim terminates
 
   @trials += 1
   if verdict is :unresolved { @unresolved_trials += 1 }
@@ -105,6 +109,8 @@ pub fn Search.report(edit self, verdict: Verdict) {
 
   @sweep = sweep.next(@current.size, was_dropped: verdict is :failed)
   while @sweep is some(ahead) and @needed.has(ahead.chunk()) {
+    decreases most_trials(@sweep, @current.size)
+    invariant @trials + most_trials(@sweep, @current.size) <= @total * @total
     invariant singles_are_needed(@needed, @sweep, @current.size)
 
     @sweep = ahead.next(@current.size, was_dropped: false)

@@ -25,13 +25,23 @@ pub type Sweep {
 } where width >= 1 and end >= 1
 
 // Starts on a set of this size. Returns none if it's empty.
-pub fn Sweep.first(size: Size) -> Sweep? { narrower_than(size, size) }
+pub fn Sweep.first(size: Size) -> Sweep? {
+  claim most_trials(result, size) <= size * size
+
+  narrower_than(size, size)
+}
 
 pub fn Sweep.chunk(self) -> Chunk { Chunk { start: max(@end - @width, 0), end: @end } }
 
 // Moves past the chunk, into a new sweep if need be. Returns none when the last sweep is over.
 // `size` is that of the current set, after any drop.
 pub fn Sweep.next(self, size: Size, was_dropped: Bool) -> Sweep? {
+  spec earlier_size = if was_dropped { size + @end - @chunk().start } else { size }
+
+  claim if @end <= earlier_size {
+    most_trials(result, size) < most_trials(some(self), earlier_size)
+  }
+
   has_dropped = @has_dropped or was_dropped
   if @end > @width {
     return Sweep { width: @width, end: @end - @width, has_dropped }
@@ -44,4 +54,16 @@ pub fn Sweep.next(self, size: Size, was_dropped: Bool) -> Sweep? {
 fn narrower_than(width: Size, size: Size) -> Sweep? {
   if size == 0 { return none }
   Sweep { width: (min(width, size) + 1) / 2, end: size }
+}
+
+// A limit on the chunks that are still to be offered, whichever of them are dropped.
+pub spec fn most_trials(next: Sweep?, size: Int) -> Int {
+  claim if size >= 0 { result >= 0 }
+
+  sweep = next else return 0
+
+  // There are fewer than `width` more sweeps on the way down to single items. Each one after that
+  // follows a drop, so it's shorter than the one before.
+  longest_repeat = if sweep.has_dropped { size } else { size - 1 }
+  sweep.end + size * (sweep.width - 1) + longest_repeat * (longest_repeat + 1) / 2
 }
