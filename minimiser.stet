@@ -3,7 +3,9 @@
 
 pub module
 
-import ./search { Search }
+import ./search { Search, did_not_fail, is_full_list, is_in_order }
+
+pub type Trial = search.Trial
 
 // What the caller found when it tried a subset: `:failed`, `:passed` or `:unresolved`.
 pub type Verdict = search.Verdict
@@ -23,6 +25,7 @@ pub type Minimiser<T> {
   pub readonly items: List<T>,
   search: Search,
 }
+  claim @search.total == @items.size
 
 pub data Progress {
   // The sizes of the full list and of the current set.
@@ -42,28 +45,60 @@ Progress is Shown {
 
 // Starts on a list that the caller has seen to fail. The full list is never proposed.
 pub fn Minimiser.new(take items: List<T>) -> Minimiser<T> {
+  claim identical(result.items, old items) and result.history().size == 0
+  claim is_full_list(result.current_positions(), result.items.size)
+
   size = items.size
   Minimiser { items, search: Search.new(size) }
 }
 
 // Returns the subset to try next, in the original order, or none if the search has finished. It
 // stays the same until its verdict is reported.
-pub fn Minimiser.proposal<T: Copy>(self) -> List<T>? { pick(@items, try @proposal_positions()) }
+pub fn Minimiser.proposal<T: Copy>(self) -> List<T>? {
+  claim match @proposal_positions() {
+    some(positions) => result is some(subset) and is_picked(subset, @items, positions)
+    none => result is none
+  }
+
+  pick(@items, try @proposal_positions())
+}
 
 // Takes the verdict on the proposal. Only `:failed` changes the current set.
 pub fn Minimiser.report(edit self, verdict: Verdict) {
   require not @is_finished()
+  claim (old self).proposal_positions() is some(subset)
+    and @history() == (old self).history() + [Trial { subset, verdict }]
+    and @current_positions()
+      == if verdict is :failed { subset } else { (old self).current_positions() }
+
+  claim identical(@items, old @items)
+  claim terminates
 
   @search.report(verdict)
 }
 
 // Returns the smallest subset that has failed so far, which is the full list at first.
-pub fn Minimiser.current<T: Copy>(self) -> List<T> { pick(@items, @current_positions()) }
+pub fn Minimiser.current<T: Copy>(self) -> List<T> {
+  claim is_picked(result, @items, @current_positions())
+
+  pick(@items, @current_positions())
+}
 
 // Whether dropping each single item of the current set has been tried, with no failure.
-pub fn Minimiser.is_finished(self) -> Bool { @search.is_finished() }
+pub fn Minimiser.is_finished(self) -> Bool {
+  spec positions = @current_positions()
+
+  claim if result {
+    every at in 0..positions.size { did_not_fail(@history(), positions.without(at)) }
+  }
+
+  @search.is_finished()
+}
 
 pub fn Minimiser.progress(self) -> Progress {
+  // A search takes at most quadratically many trials.
+  claim result.trials == @history().size and result.trials <= @items.size * @items.size
+
   Progress {
     total: @items.size,
     remaining: @search.current.size,
@@ -73,11 +108,39 @@ pub fn Minimiser.progress(self) -> Progress {
 }
 
 // The proposal as positions in `items`, for items that can't be copied or are too large to.
-pub fn Minimiser.proposal_positions(self) -> List<Size>? { @search.proposal() }
+pub fn Minimiser.proposal_positions(self) -> List<Size>? {
+  claim (result is none) == @is_finished()
+  claim if result is some(subset) { is_in_order(subset, @items.size) }
+
+  // No subset is proposed twice.
+  claim if result is some(subset) {
+    every trial in @history() { trial.subset != subset }
+  }
+
+  @search.proposal()
+}
 
 // The current set as positions in `items`.
-pub fn Minimiser.current_positions(self) -> [Size] { @search.current }
+pub fn Minimiser.current_positions(self) -> [Size] {
+  claim is_in_order(result, @items.size)
+
+  // It's the full list, or a subset that was reported to fail.
+  claim is_full_list(result, @items.size)
+    or any trial in @history() { trial.subset == result and trial.verdict is :failed }
+
+  @search.current
+}
 
 fn pick<T: Copy>(items: [T], positions: [Size]) -> List<T> {
   positions.map(position => items[position])
+}
+
+// Every proposal that has had a verdict, oldest first. Only the claims use this.
+pub spec fn Minimiser.history(self) -> [Trial] { @search.history }
+
+// The subset is the items at these positions.
+pub spec fn is_picked<T: Exact>(subset: [T], items: [T], positions: [Size]) -> Bool {
+  subset.size == positions.size and every at, position in positions {
+    position < items.size and identical(subset[at], items[position])
+  }
 }
