@@ -5,16 +5,32 @@ pub module
 
 import ./search { Search, did_not_fail, is_full_list, is_in_order }
 
-pub type Trial = search.Trial
-
 // What the caller found when it tried a subset: `:failed`, `:passed` or `:unresolved`.
 pub type Verdict = search.Verdict
 
 // Runs a whole search on a list that the caller has seen to fail, and returns the items that are
 // left. If `judge` itself fails, so does this call. Use a Minimiser to keep what was found by then.
 pub fn minimise<T: Copy, E>(items: [T], judge: fn([T]) -> Verdict fails E) -> List<T> fails E {
+  // If the full list fails then so does the result, and it doesn't without any one of its items.
+  claim if succeeds and judge(items) returns :failed { judge(result) returns :failed }
+  claim if succeeds {
+    every at in 0..result.size {
+      judge(result[..at] + result[at + 1..]) returns verdict and verdict is not :failed
+    }
+  }
+
   var narrowing = Search.new(items.size)
-  while narrowing.proposal() is some(positions) { narrowing.report(judge(pick(items, positions))) }
+  while narrowing.proposal() is some(positions) {
+    invariant narrowing.total == items.size
+    invariant every trial in narrowing.history {
+      is_in_order(trial.subset, items.size)
+        and judge(picked(items, trial.subset)) returns verdict
+        and verdict == trial.verdict
+    }
+
+    narrowing.report(judge(pick(items, positions)))
+  }
+
   pick(items, narrowing.current)
 }
 
@@ -135,7 +151,12 @@ fn pick<T: Copy>(items: [T], positions: [Size]) -> List<T> {
   positions.map(position => items[position])
 }
 
-// Every proposal that has had a verdict, oldest first. Only the claims use this.
+// The rest of this file defines terms for the claims.
+
+// A proposal's positions, and the verdict that was reported for it.
+pub type Trial = search.Trial
+
+// Every proposal that has had a verdict, oldest first.
 pub spec fn Minimiser.history(self) -> [Trial] { @search.history }
 
 // The subset is the items at these positions.
@@ -143,4 +164,10 @@ pub spec fn is_picked<T: Exact>(subset: [T], items: [T], positions: [Size]) -> B
   subset.size == positions.size and every at, position in positions {
     position < items.size and identical(subset[at], items[position])
   }
+}
+
+spec fn picked<T: Exact>(items: [T], positions: [Size]) -> [T] {
+  require every position in positions { position < items.size }
+
+  positions.map(position => items[position])
 }
