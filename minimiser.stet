@@ -53,8 +53,9 @@ pub data Progress {
 }
 
 Progress is Shown {
-  fn text(self) -> Text {
-    summary = "{@remaining} of {@total} left after {@trials.with_noun("trial", "trials")}"
+  fn text(self) -> LogLine {
+    noun: LogLine = if @trials == 1 { "trial" } else { "trials" }
+    summary: LogLine = "{@remaining} of {@total} left after {@trials} {noun}"
     if @unresolved == 0 { summary } else { "{summary} ({@unresolved} unresolved)" }
   }
 }
