@@ -3,6 +3,9 @@
 
 pub module
 
+// A panic would cost the caller every trial so far, so each index and range has to be proved.
+must only panic explicitly
+
 import ./search { Search, did_not_fail, is_full_list, is_in_order }
 
 // What the caller found when it tried a subset: `:failed`, `:passed` or `:unresolved`.
@@ -19,8 +22,11 @@ pub fn minimise<T: Copy, E>(items: [T], judge: fn([T]) -> Verdict fails E) -> Li
     }
   }
 
+  claim terminates
+
   var narrowing = Search.new(items.size)
   while narrowing.proposal() is some(positions) {
+    decreases items.size * items.size - narrowing.trials
     invariant narrowing.total == items.size
     invariant every trial in narrowing.history {
       is_in_order(trial.subset, items.size)
@@ -149,6 +155,8 @@ pub fn Minimiser.current_positions(self) -> [Size] {
 }
 
 fn pick<T: Copy>(items: [T], positions: [Size]) -> List<T> {
+  proved require every position in positions { position < items.size }
+
   positions.map(position => items[position])
 }
 

@@ -52,6 +52,8 @@ pub fn Sweep.next(self, size: Size, was_dropped: Bool) -> Sweep? {
 
 // Starts a sweep whose chunks are half as wide. Half of 1 rounds up to 1.
 fn narrower_than(width: Size, size: Size) -> Sweep? {
+  require width >= 1 or size == 0
+
   if size == 0 { return none }
   Sweep { width: (min(width, size) + 1) / 2, end: size }
 }
