@@ -157,7 +157,10 @@ pub fn Minimiser.current_positions(self) -> [Size] {
 fn pick<T: Copy>(items: [T], positions: [Size]) -> List<T> {
   proved require every position in positions { position < items.size }
 
-  positions.map(position => items[position])
+  // The `proved require` only covers the item types that were checked, and an importer may use any.
+  positions.map(
+    position => items.get(position) else panic("a search only holds its items' positions")
+  )
 }
 
 // The rest of this file defines terms for the claims.
