@@ -28,10 +28,12 @@ pub type Search {
   // The current set is the full list, or a subset that was reported to fail.
   claim is_full_list(@current, @total)
     or any trial in @history { trial.subset == @current and trial.verdict is :failed }
+  // Every earlier subset is ruled out, and the one that's waiting isn't.
   claim if @sweep is some(sweep) {
     sweep.end <= @current.size and not @needed.has(sweep.chunk())
   }
   claim every trial in @history { @needed.rules_out(trial.subset, @current) }
+  // A chunk is only skipped on the strength of a real trial.
   claim every chunk in @needed.chunks {
     chunk.end <= @current.size and did_not_fail(@history, chunk.cut_from(@current))
   }
@@ -54,7 +56,6 @@ pub fn Search.is_finished(self) -> Bool {
     every at in 0..@current.size { did_not_fail(@history, @current.without(at)) }
   }
 
-  prove every at in 0..@current.size { single(at).cut_from(@current) == @current.without(at) }
   @sweep is none
 }
 
@@ -107,9 +108,13 @@ pub fn Search.report(edit self, verdict: Verdict) {
     @needed.add(chunk)
   }
 
+  // Move on to the next chunk whose verdict isn't known yet.
   @sweep = sweep.next(@current.size, was_dropped: verdict is :failed)
   while @sweep is some(ahead) and @needed.has(ahead.chunk()) {
     decreases most_trials(@sweep, @current.size)
+
+    // Without this, the proof that the chunk is in range takes a long search.
+    invariant if @sweep is some(running) { running.end <= @current.size }
     invariant @trials + most_trials(@sweep, @current.size) <= @total * @total
     invariant singles_are_needed(@needed, @sweep, @current.size)
 

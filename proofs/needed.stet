@@ -33,6 +33,9 @@ pub proof fn stays_ruled_out(
   claim later.rules_out(subset, dropped.cut_from(current))
 
   dropped_is_gone(current, dropped, dropped.start)
+
+  // A chunk that's shortened stands for the same subset, and one that's forgotten can't come up
+  // again.
   prove every chunk in earlier.chunks {
     if chunk.end <= current.size and chunk.cut_from(current) == subset {
       later.rules_out(subset, dropped.cut_from(current))
@@ -60,14 +63,6 @@ pub proof fn stands_for_earlier_subset(
   claim any was in earlier.chunks {
     was.cut_from(current) == chunk.cut_from(dropped.cut_from(current))
   }
-
-  prove every was in earlier.chunks {
-    if surrounds(was, dropped) {
-      shortened(was, dropped).cut_from(dropped.cut_from(current)) == was.cut_from(current)
-    }
-  } by {
-    shortening_keeps_subset(current, was, dropped)
-  }
 }
 
 proof fn shortening_keeps_subset(current: [Size], chunk: Chunk, dropped: Chunk) {
@@ -85,8 +80,7 @@ proof fn others_go_out_of_reach(current: [Size], chunk: Chunk, dropped: Chunk) {
   require chunk != dropped, not surrounds(chunk, dropped)
   claim is_out_of_reach(chunk.cut_from(current), dropped.cut_from(current))
 
+  // This item is in the dropped chunk, and not in the other.
   at = if dropped.start < chunk.start { dropped.start } else { dropped.end - 1 }
-  index = if at < chunk.start { at } else { at - (chunk.end - chunk.start) }
   dropped_is_gone(current, dropped, at)
-  prove chunk.cut_from(current)[index] == current[at]
 }
