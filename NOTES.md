@@ -17,6 +17,5 @@
 6. A lone culprit takes logarithmically many trials, if I can judge each subset.
 
 ## Other rules
-- A subset that can't be judged is treated as one that passes: it's not adopted, and not retried.
 - The empty subset is proposed like any other. If it fails, the result is empty.
 - An empty list is finished from the start.

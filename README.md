@@ -1,2 +1,74 @@
 # minimiser
-A Stet package that narrows a failing list of changes down by delta debugging.
+Somewhere in a long list of changes are the few that cause a failure. This package finds them by delta debugging. It proposes subsets of your list, in the original order, and takes your verdict on each, until it has a failing set from which no single item can be dropped.
+
+Add it to a project with `stet add PATH/TO/THIS/FOLDER local/minimiser`. Then give it a list that you've seen fail, and a function that tries a subset:
+
+```stet
+import local/minimiser { Minimiser, Verdict, minimise }
+
+// Stands in for applying these edits, building, and running a test.
+fn try_edits(edits: [Text]) -> Verdict {
+  if edits.has("use cache") and not edits.has("add cache") { return :unresolved }
+  if edits.has("use cache") and edits.has("reuse keys") { :failed } else { :passed }
+}
+
+fn main() {
+  edits: List<Text> = ["fix typo", "add cache", "rename", "use cache", "reuse keys", "tidy"]
+  Console.print(minimise(edits, try_edits).join(", "))  // add cache, use cache, reuse keys
+}
+```
+
+| Verdict | Give it when the subset |
+|-|-|
+| `:failed` | shows the failure that you're after. It becomes the current set. |
+| `:passed` | works. |
+| `:unresolved` | can't be judged, as when it doesn't build, or breaks in some other way. It's counted, and otherwise treated as a pass. |
+
+To show progress, stop early, or wait for each verdict in your own way, drive a `Minimiser`:
+
+```stet
+fn narrow_down(take edits: List<Text>, max_trials: Int) -> List<Text> {
+  var search = Minimiser.new(edits)
+  while search.progress().trials < max_trials and search.proposal() is some(subset) {
+    search.report(try_edits(subset))
+    Log.line("{search.progress()}")  // Such as "5 of 6 left after 6 trials (2 unresolved)"
+  }
+
+  search.current()  // This is known to fail, even if the search hasn't finished.
+}
+```
+
+| Call | What it does |
+|-|-|
+| `Minimiser.new(items)` | Starts a search. It trusts that the full list fails, and never proposes it. |
+| `proposal()` | Returns the subset to try, or none at the end. It stays the same until you report. |
+| `report(verdict)` | Takes the verdict on that subset. It panics if the search has finished. |
+| `current()` | Returns the smallest set that has failed so far. |
+| `is_finished()` | Says whether the search has ended. |
+| `progress()` | Returns `total`, `remaining`, `trials` and `unresolved`, and prints as one line. |
+| `proposal_positions()`, `current_positions()` | Return the same subsets as indexes into `items`, for items that can't be copied or are too large to. |
+
+demo/main.stet is a whole program, which finds the 3 records in 1,000 that crash an importer, in 53 trials.
+
+## What to expect
+It tries dropping halves, then quarters, and so on down to single items, from the back of the list to the front. A lone culprit among n items takes at most 2⌈log₂ n⌉ + 1 trials, if every subset can be judged. That's 41 for a million. The worst case is quadratic. Each trial copies its subset, and the search's own memory grows only with n, since it remembers verdicts as ranges and not as subsets.
+
+The result needs each of its items, but a smaller failing set may still exist, such as one without two items that can only go together. Verdicts should be repeatable, since no subset is tried again.
+
+## What's proved
+For a `Minimiser`, whatever verdicts it's given:
+- Each proposal, and the current set, is made of the list's items in their original order, with no position repeated.
+- The current set is always the full list or a subset that was reported to fail.
+- When it has finished, dropping each single item of the current set has been proposed, and was reported to pass or to be unresolved.
+- No set of positions is proposed again after its verdict.
+- A list of n items takes at most n² trials.
+- `report` never loops forever.
+
+For `minimise`, with any repeatable judge that only looks at the subset:
+- It ends.
+- If the full list fails, so does the result.
+- The result doesn't fail without any one of its items.
+
+The search only handles positions, so its proofs hold for any type of item. The step from positions to items is proved for Int and, apart from `minimise`, for Text.
+
+The logarithmic count for a lone culprit, the `total`, `remaining` and `unresolved` figures, the progress line, and stopping when a judge itself fails are only tested. The rule against reporting after the end is checked on every call.
