@@ -103,3 +103,57 @@ test "for any repeatable judge, the result fails and needs each item" (verdicts:
   expect left.sum() == 31 or verdicts[left.sum()] is :failed
   expect left.all(bit => verdicts[left.sum() - bit] is not :failed)
 }
+
+data Question { subset: List<Int>, verdict: Verdict }
+
+// Runs minimise on distinct items, and checks the spec's rules against what the judge was asked.
+// The judge gives these verdicts in turn, and then passes everything.
+fn questions_from_minimise(items: [Int], verdicts: [Verdict]) -> List<Question> {
+  var questions = List<Question>(), last_failing = copy items
+  left = minimise(items, subset => {
+    expect subset == items.filter(item => subset.has(item))
+    expect subset != items
+    expect questions.all(earlier => earlier.subset != subset)
+
+    verdict = verdicts.get(questions.size) else :passed
+    if verdict is :failed { last_failing = copy subset }
+    questions.push(Question { subset, verdict })
+    verdict
+  })
+
+  expect left == last_failing
+  expect questions.size <= items.size * items.size
+  for dropped in left {
+    rest = left.filter(item => item != dropped)
+    expect questions.any(asked => asked.subset == rest and asked.verdict is not :failed)
+  }
+
+  questions
+}
+
+test "minimise asks about each subset once, with its items in their original order" {
+  questions = questions_from_minimise([30, 10, 40, 20], [:passed, :unresolved, :failed])
+  expect questions.map(asked => asked.subset)
+    == [[30, 10], [40, 20], [30, 10, 40], [30, 40], [10, 40]]
+}
+
+test "minimise asks nothing about an empty list" { expect questions_from_minimise([], []) == [] }
+
+type ShortList = List<Int> where it.size <= 40
+
+test "minimise keeps the rules for any verdicts" (items: ShortList, verdicts: List<Verdict>) {
+  _ = questions_from_minimise(Set.of(items).keys(), verdicts)
+}
+
+test "minimise asks just what a Minimiser would" (items: ShortList, verdicts: List<Verdict>) {
+  var minimiser = Minimiser.new(items)
+  left = minimise(items, subset => {
+    expect minimiser.proposal() is some(proposal) and proposal == subset
+
+    verdict = verdicts.get(minimiser.progress().trials) else :passed
+    minimiser.report(verdict)
+    verdict
+  })
+
+  expect minimiser.is_finished() and left == minimiser.current()
+}
