@@ -63,6 +63,7 @@ For a `Minimiser`, whatever verdicts it's given:
 - No set of positions is proposed again after its verdict.
 - A list of n items takes at most n² trials.
 - `report` never loops forever.
+- In `progress()`, `total` and `remaining` are the sizes of the list and of the current set, `trials` counts the verdicts, and `unresolved` counts those that were `:unresolved`.
 
 For `minimise`, with any repeatable judge that only looks at the subset:
 - It ends.
@@ -71,4 +72,4 @@ For `minimise`, with any repeatable judge that only looks at the subset:
 
 The search only handles positions, so its proofs hold for any type of item. The step from positions to items is proved for Int and, apart from `minimise`, for Text.
 
-The logarithmic count for a lone culprit, the `total`, `remaining` and `unresolved` figures, the progress line, and stopping when a judge itself fails are only tested. The rule against reporting after the end is checked on every call.
+The logarithmic count for a lone culprit, the progress line, and stopping when a judge itself fails are only tested. The rule against reporting after the end is checked on every call.

@@ -119,8 +119,15 @@ pub fn Minimiser.is_finished(self) -> Bool {
 }
 
 pub fn Minimiser.progress(self) -> Progress {
+  claim result.total == @items.size and result.remaining == @current_positions().size
+  claim result.trials == @history().size
+  claim result.unresolved == @history().count(trial => trial.verdict is :unresolved)
+
+  // It never shows more left than there were, or more unresolved trials than trials.
+  claim result.remaining <= result.total and 0 <= result.unresolved <= result.trials
+
   // A search takes at most quadratically many trials.
-  claim result.trials == @history().size and result.trials <= @items.size * @items.size
+  claim result.trials <= @items.size * @items.size
 
   Progress {
     total: @items.size,

@@ -24,7 +24,7 @@ pub type Search {
   pub readonly unresolved_trials: Int = 0,
   pub readonly history: ProofOnly<List<Trial>> = proof_only([]),
 }
-  claim is_in_order(@current, @total)
+  claim is_in_order(@current, @total) and @current.size <= @total
   // The current set is the full list, or a subset that was reported to fail.
   claim is_full_list(@current, @total)
     or any trial in @history { trial.subset == @current and trial.verdict is :failed }
@@ -39,6 +39,7 @@ pub type Search {
   }
   claim singles_are_needed(@needed, @sweep, @current.size)
   claim @trials == @history.size
+  claim @unresolved_trials == @history.count(trial => trial.verdict is :unresolved)
   // A search takes at most quadratically many trials.
   claim @trials <= @total * @total
   claim @trials + most_trials(@sweep, @current.size) <= @total * @total
