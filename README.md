@@ -58,7 +58,8 @@ The result needs each of its items, but a smaller failing set may still exist, s
 ## What's proved
 For a `Minimiser`, whatever verdicts it's given:
 - Each proposal, and the current set, is made of the list's items in their original order, with no position repeated.
-- The current set is always the full list or a subset that was reported to fail.
+- Each proposal is the current set without one or more of its items, so it's never the full list.
+- The current set is always the full list or a subset that was reported to fail, and nothing smaller has been reported to fail.
 - When it has finished, dropping each single item of the current set has been proposed, and was reported to pass or to be unresolved.
 - No set of positions is proposed again after its verdict.
 - A list of n items takes at most n² trials.

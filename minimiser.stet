@@ -142,6 +142,13 @@ pub fn Minimiser.proposal_positions(self) -> List<Size>? {
   claim (result is none) == @is_finished()
   claim if result is some(subset) { is_in_order(subset, @items.size) }
 
+  // It only has items of the current set, and not all of them, so it's never the full list.
+  claim if result is some(subset) {
+    subset.size < @current_positions().size
+      and subset.size < @items.size
+      and every position in subset { @current_positions().has(position) }
+  }
+
   // No subset is proposed twice.
   claim if result is some(subset) {
     every trial in @history() { trial.subset != subset }
@@ -157,6 +164,11 @@ pub fn Minimiser.current_positions(self) -> [Size] {
   // It's the full list, or a subset that was reported to fail.
   claim is_full_list(result, @items.size)
     or any trial in @history() { trial.subset == result and trial.verdict is :failed }
+
+  // No failure is wasted: nothing smaller has been reported to fail.
+  claim every trial in @history() {
+    if trial.verdict is :failed { result.size <= trial.subset.size }
+  }
 
   @search.current
 }

@@ -28,6 +28,10 @@ pub type Search {
   // The current set is the full list, or a subset that was reported to fail.
   claim is_full_list(@current, @total)
     or any trial in @history { trial.subset == @current and trial.verdict is :failed }
+  // Nothing smaller has been reported to fail.
+  claim every trial in @history {
+    if trial.verdict is :failed { @current.size <= trial.subset.size }
+  }
   // Every earlier subset is ruled out, and the one that's waiting isn't.
   claim if @sweep is some(sweep) {
     sweep.end <= @current.size and not @needed.has(sweep.chunk())
