@@ -66,11 +66,16 @@ For a `Minimiser`, whatever verdicts it's given:
 - `report` never loops forever.
 - In `progress()`, `total` and `remaining` are the sizes of the list and of the current set, `trials` counts the verdicts, and `unresolved` counts those that were `:unresolved`.
 
+For `minimise`, whatever its judge answers:
+- The result, and each subset that the judge is shown, is made of the list's items in their original order.
+- The judge is never asked about the same set of positions twice. So if the items all differ, it never sees the same subset twice.
+- The judge is called at most n² times, and the call ends if the judge's calls do.
+- It fails only if the judge does, and then asks nothing more.
+
 For `minimise`, with any repeatable judge that only looks at the subset:
-- It ends.
 - If the full list fails, so does the result.
 - The result doesn't fail without any one of its items.
 
 The search only handles positions, so its proofs hold for any type of item. The step from positions to items is proved for Int and, apart from `minimise`, for Text.
 
-The logarithmic count for a lone culprit, the progress line, and stopping when a judge itself fails are only tested. The rule against reporting after the end is checked on every call.
+The logarithmic count for a lone culprit and the progress line are only tested. The rule against reporting after the end is checked on every call.

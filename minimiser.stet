@@ -22,19 +22,37 @@ pub fn minimise<T: Copy, E>(items: [T], judge: fn([T]) -> Verdict fails E) -> Li
     }
   }
 
+  // The judge is shown items in their original order, never the same subset twice, and at most
+  // quadratically many subsets. proved.stet shows that each `ask` is just one call of the judge.
+  claim before ask(_, positions, _) { is_in_order(positions, items.size) }
+  claim before ask(_, positions, _) { ask(positions: positions) never called }
+  claim ask.calls.size <= items.size * items.size
+
+  // The result is in the original order too.
+  claim if succeeds {
+    any kept: List<Size> {
+      is_in_order(kept, items.size) and is_picked(result, items, kept)
+    }
+  }
+
   claim terminates
 
   var narrowing = Search.new(items.size)
   while narrowing.proposal() is some(positions) {
     decreases items.size * items.size - narrowing.trials
     invariant narrowing.total == items.size
+    invariant ask.calls.size == narrowing.trials and ask never failed
+    invariant every ask(_, asked, _) returned _ {
+      any trial in narrowing.history { trial.subset == asked }
+    }
+
     invariant every trial in narrowing.history {
       is_in_order(trial.subset, items.size)
         and judge(picked(items, trial.subset)) returns verdict
         and verdict == trial.verdict
     }
 
-    narrowing.report(judge(pick(items, positions)))
+    narrowing.report(ask(items, positions, judge))
   }
 
   pick(items, narrowing.current)
@@ -171,6 +189,14 @@ pub fn Minimiser.current_positions(self) -> [Size] {
   }
 
   @search.current
+}
+
+// A claim can't name a parameter's calls, so minimise only calls its judge through this.
+fn ask<T: Copy, E>(items: [T], positions: [Size], judge: fn([T]) -> Verdict fails E) -> Verdict
+    fails E {
+  proved require every position in positions { position < items.size }
+
+  judge(pick(items, positions))
 }
 
 fn pick<T: Copy>(items: [T], positions: [Size]) -> List<T> {

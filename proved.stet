@@ -1,5 +1,6 @@
 // This file is only here for its proofs. It has no "pub module" line, so users can't import it.
-import ./minimiser { Verdict, minimise }
+import ./minimiser { Verdict, is_picked, minimise }
+import ./search { is_in_order }
 
 // A function that takes a closure is proved for the closures that it's given. These two lists can
 // spell out any repeatable judge, so this call has minimise's claims proved for all of those.
@@ -14,4 +15,52 @@ pub fn minimise_with_any_judge(
 fn look_up(subset: [Int], failing: [List<Int>], passing: [List<Int>]) -> Verdict {
   if failing.any(known => known == subset) { return :failed }
   if passing.any(known => known == subset) { :passed } else { :unresolved }
+}
+
+// This stands for a judge that may answer anything, even differently each time, or fail. A claim
+// can name a port's calls, so it sees every one that minimise makes, by whatever route.
+pub port Judge {
+  verdict_on(subset: [Int]) -> Verdict fails GaveUp
+}
+
+pub data GaveUp {}
+
+pub fn minimise_with_watched_judge(items: [Int]) -> List<Int> {
+  // The judge is called once in each `ask`, and nowhere else.
+  claim before Judge.verdict_on(_) { Judge.verdict_on.calls.size == minimiser.ask.calls.size }
+  claim if succeeds { Judge.verdict_on.calls.size == minimiser.ask.calls.size }
+  claim before Judge.verdict_on(_) {
+    every Judge.verdict_on(earlier) returned _ {
+      any minimiser.ask(_, positions, _) returned _ { is_picked(earlier, items, positions) }
+    }
+  }
+
+  // It's shown the list's items, in their original order.
+  claim before Judge.verdict_on(subset) {
+    any positions: List<Size> {
+      is_in_order(positions, items.size) and is_picked(subset, items, positions)
+    }
+  }
+
+  // It's never asked the same thing twice, unless the list itself has an item twice.
+  claim before Judge.verdict_on(subset) {
+    if has_no_repeats(items) {
+      every Judge.verdict_on(earlier) returned _ { earlier != subset }
+    }
+  }
+
+  // It's asked at most quadratically many times, and not again once it has failed.
+  claim Judge.verdict_on.calls.size <= items.size * items.size
+  claim before Judge.verdict_on(_) { Judge.verdict_on never failed }
+
+  // The call fails just when the judge does.
+  claim fails == (Judge.verdict_on failed _)
+
+  minimise(items, subset => Judge.verdict_on(subset))
+}
+
+spec fn has_no_repeats(items: [Int]) -> Bool {
+  every j in 0..items.size {
+    every i in 0..j { items[i] != items[j] }
+  }
 }
