@@ -68,6 +68,7 @@ For a `Minimiser`, whatever verdicts it's given:
 
 For `minimise`, whatever its judge answers:
 - The result, and each subset that the judge is shown, is made of the list's items in their original order.
+- The result is the full list or a subset that the judge said fails. The judge has been asked about the result without each single item, and said that none of those fail.
 - The judge is never asked about the same set of positions twice. So if the items all differ, it never sees the same subset twice.
 - The judge is called at most n² times, and the call ends if the judge's calls do.
 - It fails only if the judge does, and then asks nothing more.

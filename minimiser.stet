@@ -28,10 +28,13 @@ pub fn minimise<T: Copy, E>(items: [T], judge: fn([T]) -> Verdict fails E) -> Li
   claim before ask(_, positions, _) { ask(positions: positions) never called }
   claim ask.calls.size <= items.size * items.size
 
-  // The result is in the original order too.
+  // The result is in the original order too. This restates the first two claims by what the judge
+  // really said, so it also covers a judge that uses ports or keeps state, which they don't.
   claim if succeeds {
     any kept: List<Size> {
-      is_in_order(kept, items.size) and is_picked(result, items, kept)
+      is_in_order(kept, items.size)
+        and is_picked(result, items, kept)
+        and was_judged_minimal(kept, items.size)
     }
   }
 
@@ -44,6 +47,10 @@ pub fn minimise<T: Copy, E>(items: [T], judge: fn([T]) -> Verdict fails E) -> Li
     invariant ask.calls.size == narrowing.trials and ask never failed
     invariant every ask(_, asked, _) returned _ {
       any trial in narrowing.history { trial.subset == asked }
+    }
+
+    invariant every trial in narrowing.history {
+      any ask(_, asked, _) returned verdict { asked == trial.subset and verdict == trial.verdict }
     }
 
     invariant every trial in narrowing.history {
@@ -221,6 +228,15 @@ pub spec fn is_picked<T: Exact>(subset: [T], items: [T], positions: [Size]) -> B
   subset.size == positions.size and every at, position in positions {
     position < items.size and identical(subset[at], items[position])
   }
+}
+
+// These are the whole list, or the judge said that they fail. It has also been asked about them
+// without each single one, and said that those don't.
+spec fn was_judged_minimal(kept: [Size], total: Int) -> Bool {
+  (is_full_list(kept, total) or any ask(_, asked, _) returned :failed { asked == kept })
+    and every at in 0..kept.size {
+      any ask(_, asked, _) returned verdict { asked == kept.without(at) and verdict is not :failed }
+    }
 }
 
 spec fn picked<T: Exact>(items: [T], positions: [Size]) -> [T] {

@@ -35,6 +35,14 @@ pub fn minimise_with_watched_judge(items: [Int]) -> List<Int> {
     }
   }
 
+  claim before Judge.verdict_on(_) {
+    every minimiser.ask(_, positions, _) returned verdict {
+      any Judge.verdict_on(earlier) returned given {
+        is_picked(earlier, items, positions) and given == verdict
+      }
+    }
+  }
+
   // It's shown the list's items, in their original order.
   claim before Judge.verdict_on(subset) {
     any positions: List<Size> {
@@ -53,10 +61,47 @@ pub fn minimise_with_watched_judge(items: [Int]) -> List<Int> {
   claim Judge.verdict_on.calls.size <= items.size * items.size
   claim before Judge.verdict_on(_) { Judge.verdict_on never failed }
 
+  // The result is the full list, or a subset that the judge said fails.
+  claim if succeeds {
+    result == items or any Judge.verdict_on(subset) returned :failed { subset == result }
+  }
+
+  // The judge has been asked about the result without each single item, and none of those failed.
+  claim if succeeds {
+    every at in 0..result.size {
+      any Judge.verdict_on(subset) returned verdict {
+        subset == result.without(at) and verdict is not :failed
+      }
+    }
+  }
+
   // The call fails just when the judge does.
   claim fails == (Judge.verdict_on failed _)
 
-  minimise(items, subset => Judge.verdict_on(subset))
+  left = minimise(items, subset => Judge.verdict_on(subset))
+  prove every minimiser.ask(_, positions, _) returned verdict {
+    any Judge.verdict_on(subset) returned given {
+      is_picked(subset, items, positions) and given == verdict
+    }
+  }
+
+  prove every at in 0..left.size {
+    any minimiser.ask(_, positions, _) returned verdict {
+      is_picked(left.without(at), items, positions) and verdict is not :failed
+    }
+  }
+
+  prove every minimiser.ask(_, positions, _) returned _ {
+    every Judge.verdict_on(subset) returned _ {
+      every at in 0..left.size {
+        if is_picked(subset, items, positions) and is_picked(left.without(at), items, positions) {
+          subset == left.without(at)
+        }
+      }
+    }
+  }
+
+  left
 }
 
 spec fn has_no_repeats(items: [Int]) -> Bool {
