@@ -63,6 +63,7 @@ For a `Minimiser`, whatever verdicts it's given:
 - When it has finished, dropping each single item of the current set has been proposed, and was reported to pass or to be unresolved.
 - No set of positions is proposed again after its verdict.
 - A list of n items takes at most n² trials.
+- If a subset is reported to fail just when it has one particular item, the search takes at most 2⌈log₂ n⌉ + 1 trials, and ends with that item alone.
 - `report` never loops forever.
 - In `progress()`, `total` and `remaining` are the sizes of the list and of the current set, `trials` counts the verdicts, and `unresolved` counts those that were `:unresolved`.
 
@@ -79,4 +80,4 @@ For `minimise`, with any repeatable judge that only looks at the subset:
 
 The search only handles positions, so its proofs hold for any type of item. The step from positions to items is proved for Int and, apart from `minimise`, for Text.
 
-The logarithmic count for a lone culprit and the progress line are only tested. The rule against reporting after the end is checked on every call.
+The progress line is only tested. The rule against reporting after the end is checked on every call.

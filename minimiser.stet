@@ -6,7 +6,8 @@ pub module
 // A panic would cost the caller every trial so far, so each index and range has to be proved.
 must only panic explicitly
 
-import ./search { Search, did_not_fail, is_full_list, is_in_order }
+import ./search { Search, did_not_fail, is_full_list, is_in_order, is_lone_culprit }
+import ./sweep { ceil_log2 }
 
 // What the caller found when it tried a subset: `:failed`, `:passed` or `:unresolved`.
 pub type Verdict = search.Verdict
@@ -140,6 +141,11 @@ pub fn Minimiser.is_finished(self) -> Bool {
     every at in 0..positions.size { did_not_fail(@history(), positions.without(at)) }
   }
 
+  // A lone culprit is all that's left.
+  claim every culprit in 0..@items.size {
+    if result and is_lone_culprit(@history(), culprit) { positions == [culprit] }
+  }
+
   @search.is_finished()
 }
 
@@ -153,6 +159,11 @@ pub fn Minimiser.progress(self) -> Progress {
 
   // A search takes at most quadratically many trials.
   claim result.trials <= @items.size * @items.size
+
+  // A lone culprit takes logarithmically many.
+  claim every culprit in 0..@items.size {
+    if is_lone_culprit(@history(), culprit) { result.trials <= 2 * ceil_log2(@items.size) + 1 }
+  }
 
   Progress {
     total: @items.size,

@@ -1,7 +1,9 @@
 // The search itself. It knows the items only by their positions in the full list.
 
+part proofs/lone_culprit
+
 import ./needed { Needed }
-import ./sweep { Chunk, Sweep, most_trials }
+import ./sweep { Chunk, Sweep, ceil_log2, most_trials }
 
 pub type Verdict =
   // The subset shows the failure that's being narrowed down.
@@ -47,11 +49,17 @@ pub type Search {
   // A search takes at most quadratically many trials.
   claim @trials <= @total * @total
   claim @trials + most_trials(@sweep, @current.size) <= @total * @total
+  // A lone culprit takes logarithmically many.
+  claim every culprit in 0..@total {
+    if is_lone_culprit(@history, culprit) { @trials <= 2 * ceil_log2(@total) + 1 }
+  }
+  claim is_on_course(@history, @current, @sweep, @total)
 
 pub fn Search.new(size: Size) -> Search {
   claim result.total == size and is_full_list(result.current, size) and result.history.size == 0
 
   current = List<Size>.filled_by(size, position => position)
+  proof starts_on_course(current, size)
   Search { total: size, current, sweep: Sweep.first(size), needed: Needed.new() }
 }
 
@@ -96,6 +104,7 @@ pub fn Search.report(edit self, verdict: Verdict) {
 
   sweep = @sweep else never
   chunk = sweep.chunk()
+  proof trial_stays_on_course(@history, @current, sweep, @total, verdict)
   @history = proof_only(@history + [Trial { subset: chunk.cut_from(@current), verdict }])
   if verdict is :failed {
     @current.remove_range(chunk.start, chunk.end)
@@ -122,9 +131,13 @@ pub fn Search.report(edit self, verdict: Verdict) {
     invariant if @sweep is some(running) { running.end <= @current.size }
     invariant @trials + most_trials(@sweep, @current.size) <= @total * @total
     invariant singles_are_needed(@needed, @sweep, @current.size)
+    invariant is_on_course(@history, @current, @sweep, @total)
 
+    proof skip_stays_on_course(@history, @current, ahead, @total)
     @sweep = ahead.next(@current.size, was_dropped: false)
   }
+
+  proof course_limits_trials(@history, @current, @sweep, @total)
 }
 
 // These are positions in a list of `total` items, in their original order and with none repeated.
@@ -141,6 +154,11 @@ pub spec fn is_full_list(positions: [Size], total: Int) -> Bool {
 // Whether this subset was proposed, and was reported to pass or to be unresolved.
 pub spec fn did_not_fail(history: [Trial], subset: [Size]) -> Bool {
   any trial in history { trial.subset == subset and trial.verdict is not :failed }
+}
+
+// Whether just those subsets that have this position were reported to fail.
+pub spec fn is_lone_culprit(history: [Trial], culprit: Size) -> Bool {
+  every trial in history { (trial.verdict is :failed) == trial.subset.has(culprit) }
 }
 
 // The items that the last sweep has passed are each known to be needed.
