@@ -72,6 +72,7 @@ For `minimise`, whatever its judge answers:
 - The result is the full list or a subset that the judge said fails. The judge has been asked about the result without each single item, and said that none of those fail.
 - The judge is never asked about the same set of positions twice. So if the items all differ, it never sees the same subset twice.
 - The judge is called at most n² times, and the call ends if the judge's calls do.
+- If the judge fails a subset just when it has one particular item, the result is that item alone, after at most 2⌈log₂ n⌉ + 1 calls.
 - It fails only if the judge does, and then asks nothing more.
 
 For `minimise`, with any repeatable judge that only looks at the subset:

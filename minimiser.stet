@@ -29,6 +29,13 @@ pub fn minimise<T: Copy, E>(items: [T], judge: fn([T]) -> Verdict fails E) -> Li
   claim before ask(_, positions, _) { ask(positions: positions) never called }
   claim ask.calls.size <= items.size * items.size
 
+  // A lone culprit takes logarithmically many, and is all that's left.
+  claim every culprit in 0..items.size {
+    if succeeds and was_only_culprit_blamed(culprit) {
+      ask.calls.size <= 2 * ceil_log2(items.size) + 1 and is_picked(result, items, [culprit])
+    }
+  }
+
   // The result is in the original order too. This restates the first two claims by what the judge
   // really said, so it also covers a judge that uses ports or keeps state, which they don't.
   claim if succeeds {
@@ -61,6 +68,13 @@ pub fn minimise<T: Copy, E>(items: [T], judge: fn([T]) -> Verdict fails E) -> Li
     }
 
     narrowing.report(ask(items, positions, judge))
+  }
+
+  prove narrowing.is_finished()
+  prove every culprit in 0..items.size {
+    if was_only_culprit_blamed(culprit) {
+      is_lone_culprit(narrowing.history, culprit) and narrowing.current == [culprit]
+    }
   }
 
   pick(items, narrowing.current)
@@ -239,6 +253,11 @@ pub spec fn is_picked<T: Exact>(subset: [T], items: [T], positions: [Size]) -> B
   subset.size == positions.size and every at, position in positions {
     position < items.size and identical(subset[at], items[position])
   }
+}
+
+// The judge has said that a subset fails just when it has this position.
+spec fn was_only_culprit_blamed(culprit: Size) -> Bool {
+  every ask(_, asked, _) returned verdict { (verdict is :failed) == asked.has(culprit) }
 }
 
 // These are the whole list, or the judge said that they fail. It has also been asked about them

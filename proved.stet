@@ -1,6 +1,7 @@
 // This file is only here for its proofs. It has no "pub module" line, so users can't import it.
 import ./minimiser { Verdict, is_picked, minimise }
 import ./search { is_in_order }
+import ./sweep { ceil_log2 }
 
 // A function that takes a closure is proved for the closures that it's given. These two lists can
 // spell out any repeatable judge, so this call has minimise's claims proved for all of those.
@@ -102,6 +103,31 @@ pub fn minimise_with_watched_judge(items: [Int]) -> List<Int> {
   }
 
   left
+}
+
+// A judge that fails a subset just when it has the culprit.
+pub fn find_lone_culprit(items: [Int], culprit: Int) -> List<Int> {
+  proved require has_no_repeats(items) and items.has(culprit)
+  claim result == [culprit]
+  claim if succeeds { blame.calls.size <= 2 * ceil_log2(items.size) + 1 }
+
+  claim if succeeds { blame.calls.size == minimiser.ask.calls.size }
+  claim before blame(_, _) {
+    every minimiser.ask(_, asked, _) returned verdict {
+      (verdict is :failed) == any position in asked { items.get(position) == culprit }
+    }
+  }
+
+  left = minimise(items, subset => blame(subset, culprit))
+  spec at = items.find(culprit) else 0
+  prove items[at] == culprit
+  prove blame.calls.size == minimiser.ask.calls.size
+  prove every minimiser.ask(_, asked, _) returned verdict { (verdict is :failed) == asked.has(at) }
+  left
+}
+
+fn blame(subset: [Int], culprit: Int) -> Verdict {
+  if subset.has(culprit) { :failed } else { :passed }
 }
 
 spec fn has_no_repeats(items: [Int]) -> Bool {

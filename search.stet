@@ -69,6 +69,14 @@ pub fn Search.is_finished(self) -> Bool {
     every at in 0..@current.size { did_not_fail(@history, @current.without(at)) }
   }
 
+  claim every culprit in 0..@total {
+    if result and is_lone_culprit(@history, culprit) { @current == [culprit] }
+  } by {
+    if result and is_lone_culprit(@history, culprit) {
+      only_culprit_is_left(@history, @current, @total, culprit)
+    }
+  }
+
   @sweep is none
 }
 

@@ -122,6 +122,19 @@ proof fn course_limits_trials(history: [Trial], current: [Size], sweep: Sweep?, 
   }
 }
 
+// Any other item could be dropped without losing the failure, so none is left at the end.
+proof fn only_culprit_is_left(history: [Trial], current: [Size], total: Size, culprit: Size) {
+  require is_in_order(current, total), current.has(culprit), is_lone_culprit(history, culprit)
+  require every at in 0..current.size { did_not_fail(history, current.without(at)) }
+  claim current == [culprit]
+
+  prove every at in 0..current.size { current[at] == culprit } by {
+    prove not current.without(at).has(culprit)
+  }
+
+  prove current[0] == current[current.size - 1]
+}
+
 proof fn keeping_gets_closer(sweep: Sweep, size: Size, at: Int) {
   spec next = sweep.next(size, was_dropped: false)
 
