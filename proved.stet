@@ -30,6 +30,9 @@ pub fn minimise_with_watched_judge(items: [Int]) -> List<Int> {
   // The judge is called once in each `ask`, and nowhere else.
   claim before Judge.verdict_on(_) { Judge.verdict_on.calls.size == minimiser.ask.calls.size }
   claim if succeeds { Judge.verdict_on.calls.size == minimiser.ask.calls.size }
+
+  // The judge's calls and the `ask`s have the same subsets and verdicts. minimise's loop can't name
+  // this port in an invariant, so these two claims do that job for the ones below.
   claim before Judge.verdict_on(_) {
     every Judge.verdict_on(earlier) returned _ {
       any minimiser.ask(_, positions, _) returned _ { is_picked(earlier, items, positions) }
@@ -80,6 +83,8 @@ pub fn minimise_with_watched_judge(items: [Int]) -> List<Int> {
   claim fails == (Judge.verdict_on failed _)
 
   left = minimise(items, subset => Judge.verdict_on(subset))
+
+  // Each single removal was an `ask`, so the judge was shown just those items.
   prove every minimiser.ask(_, positions, _) returned verdict {
     any Judge.verdict_on(subset) returned given {
       is_picked(subset, items, positions) and given == verdict
@@ -111,6 +116,7 @@ pub fn find_lone_culprit(items: [Int], culprit: Int) -> List<Int> {
   claim result == [culprit]
   claim if succeeds { blame.calls.size <= 2 * ceil_log2(items.size) + 1 }
 
+  // These tie the judge's calls to the `ask`s, which minimise's own claims are about.
   claim if succeeds { blame.calls.size == minimiser.ask.calls.size }
   claim before blame(_, _) {
     every minimiser.ask(_, asked, _) returned verdict {
@@ -119,6 +125,8 @@ pub fn find_lone_culprit(items: [Int], culprit: Int) -> List<Int> {
   }
 
   left = minimise(items, subset => blame(subset, culprit))
+
+  // Those claims know the culprit by its position.
   spec at = items.find(culprit) else 0
   prove items[at] == culprit
   prove blame.calls.size == minimiser.ask.calls.size

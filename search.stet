@@ -59,7 +59,6 @@ pub fn Search.new(size: Size) -> Search {
   claim result.total == size and is_full_list(result.current, size) and result.history.size == 0
 
   current = List<Size>.filled_by(size, position => position)
-  proof starts_on_course(current, size)
   Search { total: size, current, sweep: Sweep.first(size), needed: Needed.new() }
 }
 
@@ -69,6 +68,7 @@ pub fn Search.is_finished(self) -> Bool {
     every at in 0..@current.size { did_not_fail(@history, @current.without(at)) }
   }
 
+  // A lone culprit is all that's left.
   claim every culprit in 0..@total {
     if result and is_lone_culprit(@history, culprit) { @current == [culprit] }
   } by {

@@ -38,11 +38,8 @@ spec fn trials_to_finish(next: Sweep?, size: Int) -> Int {
   chunks_left + 2 * ceil_log2(sweep.width) + 1
 }
 
-proof fn starts_on_course(current: [Size], total: Size) {
-  require current.size == total
-  claim is_on_course([], current, Sweep.first(total), total)
-}
-
+// A trial either drops a chunk that doesn't have the culprit or passes the one that does. Both
+// bring the end at least one trial closer.
 proof fn trial_stays_on_course(
   history: [Trial],
   current: [Size],
@@ -63,28 +60,11 @@ proof fn trial_stays_on_course(
     total,
   )
 
-  chunk = sweep.chunk()
   next = sweep.next(later.size, was_dropped: verdict is :failed)
   prove every at in 0..later.size {
     if is_lone_culprit(history + [Trial { subset, verdict }], later[at]) {
       is_halving(next, later.size, at)
         and history.size + 1 + trials_to_finish(next, later.size) <= 2 * ceil_log2(total) + 1
-    }
-  } by {
-    was_at = if verdict is :failed and at >= chunk.start {
-      at + chunk.end - chunk.start
-    } else {
-      at
-    }
-
-    prove later[at] == current[was_at]
-    prove is_lone_culprit(history, current[was_at])
-    prove (verdict is :failed) == subset.has(current[was_at])
-    cut_has_the_others(current, chunk, total, was_at)
-    if verdict is :failed {
-      dropping_gets_closer(sweep, current.size, was_at)
-    } else {
-      keeping_gets_closer(sweep, current.size, at)
     }
   }
 }
@@ -95,17 +75,6 @@ proof fn skip_stays_on_course(history: [Trial], current: [Size], sweep: Sweep, t
   require did_not_fail(history, sweep.chunk().cut_from(current))
   require is_on_course(history, current, sweep, total)
   claim is_on_course(history, current, sweep.next(current.size, was_dropped: false), total)
-
-  next = sweep.next(current.size, was_dropped: false)
-  prove every at in 0..current.size {
-    if is_lone_culprit(history, current[at]) {
-      is_halving(next, current.size, at)
-        and history.size + trials_to_finish(next, current.size) <= 2 * ceil_log2(total) + 1
-    }
-  } by {
-    cut_has_the_others(current, sweep.chunk(), total, at)
-    keeping_gets_closer(sweep, current.size, at)
-  }
 }
 
 // The culprit is never dropped, so the limit on the items that are left is a limit on every one.
@@ -116,10 +85,6 @@ proof fn course_limits_trials(history: [Trial], current: [Size], sweep: Sweep?, 
   claim every culprit in 0..total {
     if is_lone_culprit(history, culprit) { history.size <= 2 * ceil_log2(total) + 1 }
   }
-
-  prove every culprit in 0..total {
-    if is_lone_culprit(history, culprit) { current.has(culprit) }
-  }
 }
 
 // Any other item could be dropped without losing the failure, so none is left at the end.
@@ -127,47 +92,4 @@ proof fn only_culprit_is_left(history: [Trial], current: [Size], total: Size, cu
   require is_in_order(current, total), current.has(culprit), is_lone_culprit(history, culprit)
   require every at in 0..current.size { did_not_fail(history, current.without(at)) }
   claim current == [culprit]
-
-  prove every at in 0..current.size { current[at] == culprit } by {
-    prove not current.without(at).has(culprit)
-  }
-
-  prove current[0] == current[current.size - 1]
-}
-
-proof fn keeping_gets_closer(sweep: Sweep, size: Size, at: Int) {
-  spec next = sweep.next(size, was_dropped: false)
-
-  require sweep.chunk().start <= at < sweep.end <= size, is_halving(sweep, size, at)
-
-  claim is_halving(next, size, at) and trials_to_finish(next, size) < trials_to_finish(sweep, size)
-
-  if sweep.end <= sweep.width { log_grows(size, sweep.width) }
-}
-
-proof fn dropping_gets_closer(sweep: Sweep, size: Size, at: Int) {
-  spec chunk = sweep.chunk()
-  spec smaller = size - (chunk.end - chunk.start)
-  spec next = sweep.next(smaller, was_dropped: true)
-
-  require sweep.end <= size, 0 <= at < chunk.start or chunk.end <= at < size
-  require is_halving(sweep, size, at)
-
-  claim is_halving(next, smaller, if at < chunk.start { at } else { at - (size - smaller) })
-  claim trials_to_finish(next, smaller) < trials_to_finish(sweep, size)
-
-  if sweep.end <= sweep.width { log_grows(smaller, sweep.width) }
-}
-
-proof fn log_grows(small: Int, large: Int) {
-  require small <= large
-  decreases max(small, 0)
-  claim ceil_log2(small) <= ceil_log2(large)
-
-  if small > 1 { log_grows((small + 1) / 2, (large + 1) / 2) }
-}
-
-proof fn cut_has_the_others(current: [Size], chunk: Chunk, total: Int, at: Int) {
-  require is_in_order(current, total), chunk.end <= current.size, 0 <= at < current.size
-  claim chunk.cut_from(current).has(current[at]) == (at < chunk.start or chunk.end <= at)
 }

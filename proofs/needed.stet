@@ -42,6 +42,7 @@ pub proof fn stays_ruled_out(
     }
   } by {
     if surrounds(chunk, dropped) {
+      // The dropped items were already missing from this chunk's subset.
       shortening_keeps_subset(current, chunk, dropped)
     } else if chunk != dropped {
       others_go_out_of_reach(current, chunk, dropped)
