@@ -70,14 +70,26 @@ pub fn minimise<T: Copy, E>(items: [T], judge: fn([T]) -> Verdict fails E) -> Li
     narrowing.report(ask(items, positions, judge))
   }
 
+  // Without these steps, the claims on the result take a long search.
   prove narrowing.is_finished()
+  prove every at in 0..narrowing.current.size {
+    did_not_fail(narrowing.history, narrowing.current.without(at))
+  }
+
+  prove was_judged_minimal(narrowing.current, items.size)
   prove every culprit in 0..items.size {
     if was_only_culprit_blamed(culprit) {
       is_lone_culprit(narrowing.history, culprit) and narrowing.current == [culprit]
     }
   }
 
-  pick(items, narrowing.current)
+  left = pick(items, narrowing.current)
+  prove is_picked(left, items, narrowing.current)
+  prove every at in 0..left.size {
+    identical(left[..at] + left[at + 1..], picked(items, narrowing.current.without(at)))
+  }
+
+  left
 }
 
 // A search that's driven one trial at a time. Items are told apart by their positions, and are

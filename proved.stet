@@ -112,9 +112,10 @@ pub fn minimise_with_watched_judge(items: [Int]) -> List<Int> {
 
 // A judge that fails a subset just when it has the culprit.
 pub fn find_lone_culprit(items: [Int], culprit: Int) -> List<Int> {
-  proved require has_no_repeats(items) and items.has(culprit)
-  claim result == [culprit]
-  claim if succeeds { blame.calls.size <= 2 * ceil_log2(items.size) + 1 }
+  spec is_lone = has_no_repeats(items) and items.has(culprit)
+
+  claim if is_lone { result == [culprit] }
+  claim if succeeds and is_lone { blame.calls.size <= 2 * ceil_log2(items.size) + 1 }
 
   // These tie the judge's calls to the `ask`s, which minimise's own claims are about.
   claim if succeeds { blame.calls.size == minimiser.ask.calls.size }
@@ -128,9 +129,13 @@ pub fn find_lone_culprit(items: [Int], culprit: Int) -> List<Int> {
 
   // Those claims know the culprit by its position.
   spec at = items.find(culprit) else 0
-  prove items[at] == culprit
   prove blame.calls.size == minimiser.ask.calls.size
-  prove every minimiser.ask(_, asked, _) returned verdict { (verdict is :failed) == asked.has(at) }
+  prove if is_lone {
+    items[at] == culprit and every minimiser.ask(_, asked, _) returned verdict {
+      (verdict is :failed) == asked.has(at)
+    }
+  }
+
   left
 }
 
