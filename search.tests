@@ -20,6 +20,9 @@ fn run_checked(size: Size, judge: fn([Size]) -> Verdict) -> (List<Size>, List<Se
     expect search.current == last_failing
     expect search.trials == trials.size
     expect search.unresolved_trials == trials.count(trial => trial.verdict is :unresolved)
+
+    // Its memory grows with the list, and not with the trials.
+    expect search.needed.chunks.size <= 3 * size
   }
 
   expect search.is_finished() and trials.size <= size * size
@@ -59,6 +62,19 @@ type SmallSize = Int where 0 <= it <= 40
 test "the rules hold for any verdicts" (size: SmallSize, verdicts: List<Verdict>) {
   var left = copy verdicts
   _ = run_checked(size, _ => left.pop() else :passed)
+}
+
+fn subsets_proposed(size: Size, verdicts: [Verdict]) -> List<List<Size>> {
+  var left = copy verdicts
+  run_checked(size, _ => left.pop() else :passed).1.map(trial => trial.subset)
+}
+
+test "an unresolved trial steers the search as a pass does" (
+  size: SmallSize,
+  verdicts: List<Verdict>,
+) {
+  resolved = verdicts.map(verdict => fails_if(verdict is :failed))
+  expect subsets_proposed(size, verdicts) == subsets_proposed(size, resolved)
 }
 
 // Each run changes the last :passed of the run before to :failed, so every path is taken once.
