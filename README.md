@@ -79,6 +79,15 @@ For `minimise`, with any repeatable judge that only looks at the subset:
 - If the full list fails, so does the result.
 - The result doesn't fail without any one of its items.
 
-The search only handles positions, so its proofs hold for any type of item. The step from positions to items is proved for Int and, apart from `minimise`, for Text.
+### Where the proofs stop
+- The search only handles positions, so its proofs hold for any type of item. The step from positions to items is proved for Int and, apart from `minimise`, for Text. `minimise`'s own loop is proved for Int.
+- The claims about what a judge is asked assume that it doesn't call `minimise` itself. One that does is only tested.
+- Nothing checks that the full list fails, or that your verdicts are repeatable.
+- The limits count trials. Nothing is proved about time or memory.
 
-The progress line is only tested. The rule against reporting after the end is checked on every call.
+`stet prove` notes that it hasn't proved the steps inside `minimise`, "since this program doesn't build their code". That's about the demo, which doesn't call it. They're proved through proved.stet, in the same run.
+
+### What's only tested or checked
+- The progress line's wording, that an unresolved trial steers the search as a pass does, that the search remembers at most 3n ranges, and the trial counts for several culprits are only tested.
+- test/readme.sh adds the package to a new project, and runs this page's examples there. test/importer.sh proves, builds and runs a program that has other item types and judges, and a list of a million items. `stet test --scripts` runs both.
+- The rule against reporting after the end is checked on every call.
