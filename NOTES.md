@@ -15,6 +15,7 @@
 4. I'm never asked about the same subset twice.
 5. The search ends after at most quadratically many trials, whatever I answer.
 6. A lone culprit takes logarithmically many trials, if I can judge each subset.
+7. The package never loses my trials by panicking, unless I report after the end.
 
 ## Other rules
 - The empty subset is proposed like any other. If it fails, the result is empty.

@@ -64,7 +64,7 @@ For a `Minimiser`, whatever verdicts it's given:
 - No set of positions is proposed again after its verdict.
 - A list of n items takes at most n² trials.
 - If a subset is reported to fail just when it has one particular item, the search takes at most 2⌈log₂ n⌉ + 1 trials, and ends with that item alone.
-- `report` never loops forever.
+- `report` never loops forever, and no call panics, unless you report after the end.
 - In `progress()`, `total` and `remaining` are the sizes of the list and of the current set, `trials` counts the verdicts, and `unresolved` counts those that were `:unresolved`.
 
 For `minimise`, whatever its judge answers:
@@ -73,17 +73,18 @@ For `minimise`, whatever its judge answers:
 - The judge is never asked about the same set of positions twice. So if the items all differ, it never sees the same subset twice.
 - The judge is called at most n² times, and the call ends if the judge's calls do.
 - If the judge fails a subset just when it has one particular item, the result is that item alone, after at most 2⌈log₂ n⌉ + 1 calls.
-- It fails only if the judge does, and then asks nothing more.
+- It fails only if the judge does, and then asks nothing more. It panics only if the judge does.
 
 For `minimise`, with any repeatable judge that only looks at the subset:
 - If the full list fails, so does the result.
 - The result doesn't fail without any one of its items.
 
 ### Where the proofs stop
-- The search only handles positions, so its proofs hold for any type of item. The step from positions to items is proved for Int and, apart from `minimise`, for Text. `minimise`'s own loop is proved for Int.
+- The search only handles positions, so its proofs hold for any type of item. The step from positions to items is proved for Int and, apart from `minimise`, for Text. `minimise`'s own loop, and that nothing panics, are proved for Int.
 - The claims about what a judge is asked assume that it doesn't call `minimise` itself. One that does is only tested.
 - Nothing checks that the full list fails, or that your verdicts are repeatable.
 - The limits count trials. Nothing is proved about time or memory.
+- The count of trials would panic at 2^63. No search gets there, but the package can't be called from code that says `must not panic`. `must only panic explicitly` works.
 
 `stet prove` notes that it hasn't proved the steps inside `minimise`, "since this program doesn't build their code". That's about the demo, which doesn't call it. They're proved through proved.stet, in the same run.
 

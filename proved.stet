@@ -1,6 +1,6 @@
 // This file is only here for its proofs. It has no "pub module" line, so users can't import it.
-import ./minimiser { Verdict, is_picked, minimise }
-import ./search { is_in_order }
+import ./minimiser { Minimiser, Verdict, is_picked, minimise }
+import ./search { is_in_order, one_more }
 import ./sweep { ceil_log2 }
 
 // A function that takes a closure is proved for the closures that it's given. These two lists can
@@ -16,6 +16,17 @@ pub fn minimise_with_any_judge(
 fn look_up(subset: [Int], failing: [List<Int>], passing: [List<Int>]) -> Verdict {
   if failing.any(known => known == subset) { return :failed }
   if passing.any(known => known == subset) { :passed } else { :unresolved }
+}
+
+// Starts a search, and calls each method of another, which may be at any stage.
+pub fn use_every_method(take items: List<Int>, edit ongoing: Minimiser<Int>, verdict: Verdict) {
+  claim never panics except [one_more]
+
+  _ = Minimiser.new(items)
+  _ = (ongoing.proposal(), ongoing.proposal_positions())
+  _ = (ongoing.current(), ongoing.current_positions())
+  _ = "{ongoing.progress()}"
+  if not ongoing.is_finished() { ongoing.report(verdict) }
 }
 
 // This stands for a judge that may answer anything, even differently each time, or fail. A claim
@@ -81,6 +92,9 @@ pub fn minimise_with_watched_judge(items: [Int]) -> List<Int> {
 
   // The call fails just when the judge does.
   claim fails == (Judge.verdict_on failed _)
+
+  // The other claims allow a panic, which would lose every trial so far.
+  claim never panics except [one_more]
 
   left = minimise(items, subset => Judge.verdict_on(subset))
 

@@ -107,8 +107,8 @@ pub fn Search.report(edit self, verdict: Verdict) {
   claim @total == old @total
   claim terminates
 
-  @trials += 1
-  if verdict is :unresolved { @unresolved_trials += 1 }
+  @trials = one_more(@trials)
+  if verdict is :unresolved { @unresolved_trials = one_more(@unresolved_trials) }
 
   sweep = @sweep else never
   chunk = sweep.chunk()
@@ -146,6 +146,11 @@ pub fn Search.report(edit self, verdict: Verdict) {
   }
 
   proof course_limits_trials(@history, @current, @sweep, @total)
+}
+
+// This is a function of its own so that `never panics` can leave out just this overflow.
+pub fn one_more(count: Int) -> Int {
+  count.checked_add(1) else panic("a search has fewer than 2^63 trials")
 }
 
 // These are positions in a list of `total` items, in their original order and with none repeated.
