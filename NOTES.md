@@ -6,6 +6,10 @@
   subset does either, the search ends with the full list.
 - **Are two equal items the same change?** Items may be of any type, so they're never compared. A
   subset is a set of positions, and a list with duplicates can give two proposals that look alike.
+- **Should a list that's newest first be as cheap as one that's oldest first?** The search drops
+  from the back, so changes that build on each other can reach the spec's quadratic worst case when
+  they're newest first. README.md has an example, and tells users which order to give. Repeating the
+  sweep of single items in alternate directions should suit both, and would need new proofs.
 
 ## Rules that must always hold
 1. Every subset that I'm shown is made of my own items, in their original order, with none repeated.

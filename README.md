@@ -53,6 +53,8 @@ demo/main.stet is a whole program, which finds the 3 records in 1,000 that crash
 ## What to expect
 It tries dropping halves, then quarters, and so on down to single items, from the back of the list to the front. A lone culprit among n items takes at most 2⌈log₂ n⌉ + 1 trials, if every subset can be judged. That's 41 for a million. The worst case is quadratic. Each trial copies its subset, and the search's own memory grows only with n, since it remembers verdicts as ranges and not as subsets.
 
+If changes build on each other, list them oldest first, which is the opposite of `git log`. Take 1,000 edits that alternate between two files, where each only applies on top of its file's earlier ones. Narrowing them down to one file's 500 takes about 2,500 trials in that order, and about 376,000 in the other.
+
 The result needs each of its items, but a smaller failing set may still exist, such as one without two items that can only go together. Verdicts should be repeatable, since no subset is tried again.
 
 ## What's proved
@@ -89,6 +91,6 @@ For `minimise`, with any repeatable judge that only looks at the subset:
 `stet prove` notes that it hasn't proved the steps inside `minimise`, "since this program doesn't build their code". That's about the demo, which doesn't call it. They're proved through proved.stet, in the same run.
 
 ### What's only tested or checked
-- The progress line's wording, that an unresolved trial steers the search as a pass does, that the search remembers at most 3n ranges, and the trial counts for several culprits are only tested.
+- The progress line's wording, that an unresolved trial steers the search as a pass does, that the search remembers at most 3n ranges, and the trial counts for several culprits or for changes that build on each other are only tested.
 - test/readme.sh adds the package to a new project, and runs this page's examples there. test/importer.sh proves, builds and runs a program that has other item types and judges, and a list of a million items. `stet test --scripts` runs both.
 - The rule against reporting after the end is checked on every call.

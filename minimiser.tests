@@ -157,3 +157,29 @@ test "minimise asks just what a Minimiser would" (items: ShortList, verdicts: Li
 
   expect minimiser.is_finished() and left == minimiser.current()
 }
+
+// The edits go to each of the files in turn, and only apply on top of the file's earlier ones.
+fn try_history(edits: [Int], files: Int, culprit: Int) -> Verdict {
+  var applied = List.filled(files, 0)
+  for number in edits {
+    if number / files != applied[number % files] { return :unresolved }
+    applied[number % files] += 1
+  }
+
+  fails_if(edits.has(culprit))
+}
+
+// The proved limit of n² would allow 90,000 here.
+test "a history that's listed oldest first takes linearly many trials" {
+  files = each(1, 2, 3, 7)
+  culprit = each(0, 150, 298, 299)
+  history = List<Int>.filled_by(300, number => number)
+  var trials = 0
+  left = minimise(history, edits => {
+    trials += 1
+    try_history(edits, files, culprit)
+  })
+
+  expect left == history.filter(number => number <= culprit and number % files == culprit % files)
+  expect trials <= 3 * history.size
+}
