@@ -6,6 +6,8 @@
   subset does either, the search ends with the full list.
 - **Are two equal items the same change?** Items may be of any type, so they're never compared. A
   subset is a set of positions, and a list with duplicates can give two proposals that look alike.
+  At the extreme, 1,000 equal items of which 500 are needed take 1,000 trials, and only 13 differ.
+  The alternative is a second entry point that compares items, and stores the subsets it has tried.
 - **Should a list that's newest first be as cheap as one that's oldest first?** The search drops
   from the back, so changes that build on each other can reach the spec's quadratic worst case when
   they're newest first. README.md has an example, and tells users which order to give. Repeating the

@@ -83,6 +83,7 @@ For `minimise`, with any repeatable judge that only looks at the subset:
 
 ### Where the proofs stop
 - The search only handles positions, so its proofs hold for any type of item. The step from positions to items is proved for Int and, apart from `minimise`, for Text. `minimise`'s own loop, and that nothing panics, are proved for Int.
+- Equal items count as different changes, so a list with duplicates can be shown subsets that look alike. If those trials are costly, have your judge remember its answers. The limit for a lone culprit is only tested where the list has copies of it.
 - The claims about what a judge is asked assume that it doesn't call `minimise` itself. One that does is only tested.
 - Nothing checks that the full list fails, or that your verdicts are repeatable.
 - The limits count trials. Nothing is proved about time or memory.

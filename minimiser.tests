@@ -158,6 +158,20 @@ test "minimise asks just what a Minimiser would" (items: ShortList, verdicts: Li
   expect minimiser.is_finished() and left == minimiser.current()
 }
 
+type Digit = Int where 0 <= it <= 9
+
+// The claims on a lone culprit know it by its position, so they don't cover one that has copies.
+test "a culprit with copies is found as quickly as a lone one" (items: [Digit; 32]) {
+  culprit = items[31]
+  var trials = 0
+  left = minimise(items, subset => {
+    trials += 1
+    fails_if(subset.has(culprit))
+  })
+
+  expect left == [culprit] and trials <= 2 * 5 + 1
+}
+
 // The edits go to each of the files in turn, and only apply on top of the file's earlier ones.
 fn try_history(edits: [Int], files: Int, culprit: Int) -> Verdict {
   var applied = List.filled(files, 0)
