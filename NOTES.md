@@ -3,7 +3,13 @@
 ## Open questions about the spec
 - **Should the full list be tried first?** The spec says "given a full list that fails", so it's
   taken on trust and never proposed, which saves the largest trial. If it doesn't fail, and no
-  subset does either, the search ends with the full list.
+  subset does either, the search ends with the full list, after about 2n trials and with no warning.
+- **Should `minimise` say when subsets couldn't be judged?** It only returns the items, so a judge
+  that's always `:unresolved` gets the same answer as a list whose items are all needed. A
+  `Minimiser` has the count in `progress()`. The alternative is to return that count too.
+- **Should `report` name the proposal that it's about?** It takes just a verdict, so a caller that
+  reports twice judges a subset that it never saw, which can then become the current set. The
+  alternative is a token that each proposal hands out and `report` uses up.
 - **Are two equal items the same change?** Items may be of any type, so they're never compared. A
   subset is a set of positions, and a list with duplicates can give two proposals that look alike.
   At the extreme, 1,000 equal items of which 500 are needed take 1,000 trials, and only 13 differ.

@@ -42,7 +42,7 @@ fn narrow_down(take edits: List<Text>, max_trials: Int) -> List<Text> {
 |-|-|
 | `Minimiser.new(items)` | Starts a search. It trusts that the full list fails, and never proposes it. |
 | `proposal()` | Returns the subset to try, or none at the end. It stays the same until you report. |
-| `report(verdict)` | Takes the verdict on that subset. It panics if the search has finished. |
+| `report(verdict)` | Takes the verdict on that subset, and moves on. Call it once for each proposal, since a second call counts as the verdict on the next one. It panics if the search has finished. |
 | `current()` | Returns the smallest set that has failed so far. |
 | `is_finished()` | Says whether the search has ended. |
 | `progress()` | Returns `total`, `remaining`, `trials` and `unresolved`, and prints as one line. |
@@ -55,7 +55,9 @@ It tries dropping halves, then quarters, and so on down to single items, from th
 
 If changes build on each other, list them oldest first, which is the opposite of `git log`. Take 1,000 edits that alternate between two files, where each only applies on top of its file's earlier ones. Narrowing them down to one file's 500 takes about 2,500 trials in that order, and about 376,000 in the other.
 
-The result needs each of its items, but a smaller failing set may still exist, such as one without two items that can only go together. Verdicts should be repeatable, since no subset is tried again.
+Dropping any one item of the result gave a pass, or couldn't be judged. A smaller failing set may still exist, such as one without two items that can only go together. Verdicts should be repeatable, since no subset is tried again.
+
+Getting the whole list back doesn't show that every item is to blame. That also happens if no subset could be judged, or if the failure never showed at all. So try the full list with your judge first, and have the judge `fail` if its own tools break, instead of answering `:unresolved`.
 
 ## What's proved
 For a `Minimiser`, whatever verdicts it's given:
@@ -83,9 +85,9 @@ For `minimise`, with any repeatable judge that only looks at the subset:
 
 ### Where the proofs stop
 - The search only handles positions, so its proofs hold for any type of item. The step from positions to items is proved for Int and, apart from `minimise`, for Text. `minimise`'s own loop, and that nothing panics, are proved for Int.
-- Equal items count as different changes, so a list with duplicates can be shown subsets that look alike. If those trials are costly, have your judge remember its answers. The limit for a lone culprit is only tested where the list has copies of it.
+- Equal items count as different changes, so a list with duplicates can be shown subsets that look alike. If those trials are costly, have your judge remember its answers. If the list has copies of a lone culprit, the limit on its trials is tested but not proved.
 - The claims about what a judge is asked assume that it doesn't call `minimise` itself. One that does is only tested.
-- Nothing checks that the full list fails, or that your verdicts are repeatable.
+- Nothing checks that the full list fails, that your verdicts are repeatable, or that you tried the subset that you report on.
 - The limits count trials. Nothing is proved about time or memory.
 - The count of trials would panic at 2^63. No search gets there, but the package can't be called from code that says `must not panic`. `must only panic explicitly` works.
 
