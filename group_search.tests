@@ -1,0 +1,161 @@
+import ./model { Model }
+
+data SeenTrial { subset: List<Size>, verdict: Verdict }
+
+fn search_for(model: Model) -> GroupSearch {
+  GroupSearch.new(Groups.find(model.size, model.needs, model.kept))
+}
+
+// Runs a search to its end, and checks it against the model on the way. It keeps its own record of
+// the trials, and uses none of the search's.
+fn run_checked(model: Model, judge: fn([Size]) -> Verdict) -> (List<Size>, List<SeenTrial>) {
+  var search = search_for(model), trials = List<SeenTrial>(), last_failing = model.full_list()
+  expect search.current == last_failing and search.free() == model.free_in(last_failing)
+  expect search.is_finished() == search.free().is_empty()
+
+  while search.proposal() is some(subset) {
+    expect not search.is_finished() and model.allows(subset)
+    expect subset.size < last_failing.size
+    expect subset == last_failing.filter(position => subset.has(position))
+    expect trials.all(trial => trial.subset != subset)
+
+    verdict = judge(subset)
+    search.report(verdict)
+    if verdict is :failed {
+      last_failing = subset
+      expect search.free() == model.free_in(last_failing)
+    }
+
+    trials.push(SeenTrial { subset, verdict })
+    expect search.current == last_failing
+    expect search.trials == trials.size
+    expect search.unresolved_trials == trials.count(trial => trial.verdict is :unresolved)
+  }
+
+  expect search.is_finished() and trials.size <= model.size * model.size
+  for rest in last_failing.filter_map(change => model.without_group(change, last_failing)) {
+    expect trials.any(trial => trial.subset == rest and trial.verdict is not :failed)
+  }
+
+  (last_failing, trials)
+}
+
+fn fails_if(condition: Bool) -> Verdict {
+  if condition { :failed } else { :passed }
+}
+
+type SmallSize = Int where 0 <= it <= 20
+type Needs = List<(u8, u8)> where it.size <= 24
+type Kept = List<u8> where it.size <= 2
+
+test "the rules hold for any needs and verdicts" (
+  size: SmallSize,
+  needs: Needs,
+  kept: Kept,
+  verdicts: List<Verdict>,
+) {
+  var left = copy verdicts
+  _ = run_checked(Model.from_any(size, needs, kept), _ => left.pop() else :passed)
+}
+
+// Each run changes the last :passed of the run before to :failed, so every path is taken once.
+fn check_every_path(model: Model) {
+  var script = List<Verdict>()
+  loop {
+    var left = script.reversed()
+    script = run_checked(model, _ => left.pop() else :passed).1.map(trial => trial.verdict)
+    last_pass = script.find_last_where(verdict => verdict is :passed) else break
+    script.truncate(last_pass)
+    script.push(:failed)
+  }
+}
+
+test "the rules hold for every way that three changes can be tied, and their search can go" {
+  pairs: List<(Int, Int)> = [(0, 1), (0, 2), (1, 0), (1, 2), (2, 0), (2, 1)]
+  for mask in 0..512 {
+    needs = pairs.filter(pair => ((mask >> (pairs.find(pair) else never)) & 1) == 1)
+    kept = [0, 1, 2].filter(position => ((mask >> (6 + position)) & 1) == 1)
+    check_every_path(Model { size: 3, needs, kept })
+  }
+}
+
+test "the rules hold for every way that a short search can go" {
+  check_every_path(
+    each(
+      Model { size: 7, kept: [3] },
+      Model { size: 7, needs: [(0, 2), (2, 4), (4, 6), (1, 3), (3, 5)] },
+      Model { size: 7, needs: [(6, 0), (5, 0), (4, 1), (1, 4), (3, 2)] },
+    )
+  )
+}
+
+test "a lone culprit is found with all that it needs" (size: SmallSize, needs: Needs, kept: Kept) {
+  model = Model.from_any(size, needs, kept)
+  for culprit in model.full_list() {
+    var search = search_for(model)
+    while search.proposal() is some(subset) { search.report(fails_if(subset.has(culprit))) }
+    expect search.current == model.with_all_needed(model.kept + [Int(culprit)])
+    expect search.trials <= model.culprit_limit()
+  }
+}
+
+// Each change needs the one that's `step` places after it, if there is one.
+fn chains(size: Size, step: Int) -> Model {
+  needs = List.filled_by(size, at => (Int(at), at + step)).filter(need => 0 <= need.1 < size)
+  Model { size, needs }
+}
+
+// Runs a search in which a subset fails if it has all of the culprits.
+fn trials_to_find(culprits: [Size], model: Model) -> Int {
+  var search = search_for(model)
+  while search.proposal() is some(subset) {
+    search.report(fails_if(culprits.all(culprit => subset.has(culprit))))
+
+    // Its memory grows with the list, and not with the trials.
+    expect search.needed.sum(chunk => chunk.size) <= 4 * model.size
+  }
+
+  expect search.free() == culprits
+  search.trials
+}
+
+test "a lone culprit takes logarithmically many trials, whichever way the chains run" {
+  step = each(-3, -1, 0, 1, 2)
+  for size in 1..=66 {
+    model = chains(size, step)
+    for culprit in 0..size {
+      expect trials_to_find([culprit], model) <= model.culprit_limit()
+    }
+  }
+}
+
+test "a culprit in each of a few chains takes logarithmically many trials" {
+  model = chains(3000, each(-3, 3))
+  expect trials_to_find([300, 1501, 2702], model) <= 3 * model.culprit_limit()
+}
+
+test "many culprits take linearly many trials" {
+  model = chains(400, 0)
+  gap = each(1, 2, 3, 10)
+  expect trials_to_find(model.full_list().filter(at => at % gap == 0), model) <= 3 * 400
+}
+
+fn subsets_proposed(model: Model, verdicts: [Verdict]) -> List<List<Size>> {
+  var search = search_for(model), subsets = List<List<Size>>()
+  while search.proposal() is some(subset) {
+    search.report(verdicts.get(subsets.size) else :passed)
+    subsets.push(subset)
+  }
+
+  subsets
+}
+
+test "an unresolved trial steers the search as a pass does" (
+  size: SmallSize,
+  needs: Needs,
+  verdicts: List<Verdict>,
+) {
+  model = Model.from_any(size, needs, [])
+  resolved = verdicts.map(verdict => fails_if(verdict is :failed))
+  expect subsets_proposed(model, verdicts) == subsets_proposed(model, resolved)
+}
