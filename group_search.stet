@@ -3,7 +3,7 @@
 
 import ./group_sweep { GroupSweep }
 import ./groups { Groups }
-import ./search { Verdict, one_more }
+import ./search { Trial, Verdict, one_more }
 
 pub type GroupSearch {
   groups: Groups,
@@ -17,6 +17,7 @@ pub type GroupSearch {
   needed: List<Set<Size>> = [],
   pub readonly trials: Int = 0,
   pub readonly unresolved_trials: Int = 0,
+  pub readonly history: ProofOnly<List<Trial>> = proof_only([]),
 }
 
 pub fn GroupSearch.new(take groups: Groups) -> GroupSearch {
@@ -38,6 +39,7 @@ pub fn GroupSearch.proposal(self) -> List<Size>? {
 pub fn GroupSearch.report(edit self, verdict: Verdict) {
   require not @is_finished()
 
+  @history = proof_only(@history + [Trial { subset: @proposal() else [], verdict }])
   @trials = one_more(@trials)
   if verdict is :unresolved { @unresolved_trials = one_more(@unresolved_trials) }
 
@@ -70,3 +72,7 @@ fn after_drop(needed: [Set<Size>], dropped: Set<Size>) -> List<Set<Size>> {
 
   kept
 }
+
+// The rest of this file defines terms for the claims.
+
+pub spec fn GroupSearch.total(self) -> Int { @groups.group_of.size }

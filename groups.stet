@@ -24,7 +24,7 @@ data Link { from: Size, to: Size } where to < from
 pub type Groups {
   pub readonly count: Size,
   // The group of the change at each position.
-  group_of: List<Size>,
+  pub readonly group_of: List<Size>,
   // The links from later groups come first, so one pass follows a chain of any length.
   links: List<Link>,
   // The groups that have a kept change.

@@ -6,11 +6,20 @@ pub module
 // A panic would cost the caller every trial so far, so each index and range has to be proved.
 must only panic explicitly
 
+import ./any_search { AnySearch }
+import ./groups
 import ./search { Search, did_not_fail, is_full_list, is_in_order, is_lone_culprit }
 import ./sweep { ceil_log2 }
 
 // What the caller found when it tried a subset: `:failed`, `:passed` or `:unresolved`.
 pub type Verdict = search.Verdict
+
+// A pair of positions in the list, counted from 0. The first change needs the second.
+pub type Need = groups.Need
+
+// The failure for a need or a kept position that's outside the list. It has that `position`, and
+// the `list_size`.
+pub type NoSuchPosition = groups.NoSuchPosition
 
 // Runs a whole search on a list that the caller has seen to fail, and returns the items that are
 // left. If `judge` itself fails, so does this call. Use a Minimiser to keep what was found by then.
@@ -97,9 +106,9 @@ pub fn minimise<T: Copy, E>(items: [T], judge: fn([T]) -> Verdict fails E) -> Li
 pub type Minimiser<T> {
   // The full list, as it was given.
   pub readonly items: List<T>,
-  search: Search,
+  search: AnySearch,
 }
-  claim @search.total == @items.size
+  claim @search.total() == @items.size
 
 pub data Progress {
   // The sizes of the full list and of the current set.
@@ -122,9 +131,20 @@ Progress is Shown {
 pub fn Minimiser.new(take items: List<T>) -> Minimiser<T> {
   claim identical(result.items, old items) and result.history().size == 0
   claim is_full_list(result.current_positions(), result.items.size)
+  claim result.is_plain()
 
   size = items.size
-  Minimiser { items, search: Search.new(size) }
+  Minimiser { items, search: :plain(Search.new(size)) }
+}
+
+// Starts a search in which every subset has the `kept` positions, and all that its changes need.
+pub fn Minimiser.with_needs(
+  take items: List<T>,
+  needs: [Need] = [],
+  kept: [Int] = [],
+) -> Minimiser<T> fails NoSuchPosition {
+  size = items.size
+  Minimiser { items, search: AnySearch.new(size, needs, kept) }
 }
 
 // Returns the subset to try next, in the original order, or none if the search has finished. It
@@ -146,7 +166,7 @@ pub fn Minimiser.report(edit self, verdict: Verdict) {
     and @current_positions()
       == if verdict is :failed { subset } else { (old self).current_positions() }
 
-  claim identical(@items, old @items)
+  claim identical(@items, old @items) and @is_plain() == (old self).is_plain()
   claim terminates
 
   @search.report(verdict)
@@ -159,17 +179,25 @@ pub fn Minimiser.current<T: Copy>(self) -> List<T> {
   pick(@items, @current_positions())
 }
 
-// Whether dropping each single item of the current set has been tried, with no failure.
+// Returns the changes in the current set's free groups, in their original order. The rest are only
+// there because they're kept, or because something needs them.
+pub fn Minimiser.free<T: Copy>(self) -> List<T> {
+  claim is_picked(result, @items, @free_positions())
+
+  pick(@items, @free_positions())
+}
+
+// Whether dropping each single free group of the current set has been tried, with no failure.
 pub fn Minimiser.is_finished(self) -> Bool {
   spec positions = @current_positions()
 
-  claim if result {
+  claim if result and @is_plain() {
     every at in 0..positions.size { did_not_fail(@history(), positions.without(at)) }
   }
 
   // A lone culprit is all that's left.
   claim every culprit in 0..@items.size {
-    if result and is_lone_culprit(@history(), culprit) { positions == [culprit] }
+    if result and @is_plain() and is_lone_culprit(@history(), culprit) { positions == [culprit] }
   }
 
   @search.is_finished()
@@ -188,14 +216,16 @@ pub fn Minimiser.progress(self) -> Progress {
 
   // A lone culprit takes logarithmically many.
   claim every culprit in 0..@items.size {
-    if is_lone_culprit(@history(), culprit) { result.trials <= 2 * ceil_log2(@items.size) + 1 }
+    if @is_plain() and is_lone_culprit(@history(), culprit) {
+      result.trials <= 2 * ceil_log2(@items.size) + 1
+    }
   }
 
   Progress {
     total: @items.size,
-    remaining: @search.current.size,
-    trials: @search.trials,
-    unresolved: @search.unresolved_trials,
+    remaining: @search.current().size,
+    trials: @search.trials(),
+    unresolved: @search.unresolved_trials(),
   }
 }
 
@@ -232,8 +262,11 @@ pub fn Minimiser.current_positions(self) -> [Size] {
     if trial.verdict is :failed { result.size <= trial.subset.size }
   }
 
-  @search.current
+  @search.current()
 }
+
+// The changes in the current set's free groups, as positions in `items`.
+pub fn Minimiser.free_positions(self) -> List<Size> { @search.free() }
 
 // A claim can't name a parameter's calls, so minimise only calls its judge through this.
 fn ask<T: Copy, E>(items: [T], positions: [Size], judge: fn([T]) -> Verdict fails E) -> Verdict
@@ -258,7 +291,10 @@ fn pick<T: Copy>(items: [T], positions: [Size]) -> List<T> {
 pub type Trial = search.Trial
 
 // Every proposal that has had a verdict, oldest first.
-pub spec fn Minimiser.history(self) -> [Trial] { @search.history }
+pub spec fn Minimiser.history(self) -> [Trial] { @search.history() }
+
+// No change is kept, or needs another. So each is a free group by itself.
+pub spec fn Minimiser.is_plain(self) -> Bool { @search is :plain(_) }
 
 // The subset is the items at these positions.
 pub spec fn is_picked<T: Exact>(subset: [T], items: [T], positions: [Size]) -> Bool {

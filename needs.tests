@@ -1,0 +1,127 @@
+// Needs and kept changes, as a user of the package sees them.
+import ./minimiser { Minimiser, Need, NoSuchPosition, Progress, Verdict }
+
+fn fails_if(condition: Bool) -> Verdict {
+  if condition { :failed } else { :passed }
+}
+
+fn numbers(size: Size) -> List<Int> { List<Int>.filled_by(size, number => number) }
+
+// Drives a search to its end, on a list in which each item is its own position.
+fn driven(size: Size, needs: [Need], kept: [Int], judge: fn([Int]) -> Verdict) -> Minimiser<Int> {
+  var search = Minimiser.with_needs(numbers(size), needs, kept)
+  while search.proposal() is some(subset) { search.report(judge(subset)) }
+  expect search.is_finished()
+  search
+}
+
+test "no trial is spent on a subset that lacks what it needs" {
+  edits: List<Text> = ["fix typo", "add cache", "rename", "use cache", "reuse keys", "tidy"]
+  var search = Minimiser.with_needs(edits, needs: [(3, 1)])
+  expect search.free_positions() == [0, 2, 3, 4, 5]
+
+  while search.proposal_positions() is some(subset) {
+    is_broken = subset.has(3) and not subset.has(1)
+    search.report(if is_broken { :unresolved } else { fails_if(subset.has(3) and subset.has(4)) })
+  }
+
+  expect search.current() == ["add cache", "use cache", "reuse keys"]
+  expect search.progress().unresolved == 0
+  expect search.free_positions() == [3, 4] and search.free() == ["use cache", "reuse keys"]
+}
+
+test "pairs that only build together are dropped together" {
+  needs = numbers(40).flat_map(i => [(i, i + 100), (i + 100, i)])
+  search = driven(200, needs, [], subset => fails_if(subset.has(7)))
+  expect search.current() == [7, 107] and search.free() == [7, 107]
+  expect search.progress().trials <= 19
+}
+
+test "a header stays, and records of three lines stay whole" {
+  needs = numbers(301)[1..].map(line => (line, if line % 3 == 0 { line - 2 } else { line + 1 }))
+  search = driven(301, needs, [0], subset => fails_if(subset.has(125)))
+  expect search.current() == [0, 124, 125, 126] and search.free() == [124, 125, 126]
+  expect search.progress() is Progress { total: 301, remaining: 4, trials: 0..=21, unresolved: 0 }
+}
+
+test "a history that's newest first is cheap once its needs are given" {
+  search = driven(1000, numbers(998).map(i => (i, i + 2)), [], subset => fails_if(subset.has(400)))
+  expect search.current() == numbers(300).map(i => 400 + 2 * i) and search.free() == [400]
+  expect search.progress().trials <= 23
+}
+
+test "a change is tried for itself once what needed it has gone" {
+  var seen = List<List<Int>>()
+  search = driven(8, [(5, 0)], [], subset => {
+    seen.push(subset)
+    fails_if(subset.has(0) and subset.has(4))
+  })
+
+  expect search.current() == [0, 4] and search.free() == [0, 4]
+  expect seen.count(subset => subset == [0]) == 1 and seen.count(subset => subset == [4]) == 1
+}
+
+test "a kept change stays even if every subset fails" {
+  search = driven(3, [], [0], subset => {
+    expect not subset.is_empty()
+    :failed
+  })
+
+  expect search.current() == [0] and search.free() == []
+}
+
+test "a list with no free group is finished from the start" {
+  search = Minimiser.with_needs(numbers(3), needs: [(0, 2), (2, 1)], kept: [0])
+  expect search.is_finished() and search.proposal() is none and search.current() == [0, 1, 2]
+  expect search.progress() == Progress { total: 3, remaining: 3, trials: 0, unresolved: 0 }
+}
+
+test "a position outside the list is refused" {
+  need = each((1, 5), (5, 1), (5, 5))
+  expect Minimiser.with_needs(numbers(5), needs: [need]) fails NoSuchPosition { position: 5, .. }
+  expect Minimiser.with_needs(numbers(5), kept: [5]) fails NoSuchPosition { position: 5, .. }
+  expect Minimiser.with_needs(numbers(5), [(-1, -1)]) fails NoSuchPosition { position: -1, .. }
+}
+
+test "a repeated need, or a change that needs itself, is accepted" {
+  search = driven(5, [(2, 2), (3, 1), (3, 1)], [], subset => fails_if(subset.has(3)))
+  expect search.current() == [1, 3]
+}
+
+type SmallSize = Int where 1 <= it <= 20
+
+// Lists what a search proposes, given these verdicts and then passes.
+fn subsets_proposed(take search: Minimiser<Int>, verdicts: [Verdict]) -> List<List<Int>> {
+  var subsets = List<List<Int>>()
+  while search.proposal() is some(subset) {
+    search.report(verdicts.get(subsets.size) else :passed)
+    subsets.push(subset)
+  }
+
+  subsets
+}
+
+test "repeated needs, and changes that need themselves, make no difference" (
+  size: SmallSize,
+  pairs: List<(u8, u8)>,
+  verdicts: List<Verdict>,
+) {
+  needs = pairs.first_items(size).map(pair => (Int(pair.0) % size, Int(pair.1) % size))
+  padded = numbers(size).map(i => (i, i)) + needs + needs.reversed()
+  expect subsets_proposed(Minimiser.with_needs(numbers(size), padded), verdicts)
+    == subsets_proposed(Minimiser.with_needs(numbers(size), needs), verdicts)
+}
+
+test "with no needs and nothing kept, the search is the plain one" (
+  size: SmallSize,
+  verdicts: List<Verdict>,
+) {
+  expect subsets_proposed(Minimiser.with_needs(numbers(size)), verdicts)
+    == subsets_proposed(Minimiser.new(numbers(size)), verdicts)
+}
+
+test "with no needs, all of the current set is free" {
+  var search = Minimiser.new(numbers(4))
+  search.report(:failed)
+  expect search.free() == [0, 1] and search.free_positions() == [0, 1]
+}
