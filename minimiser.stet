@@ -101,6 +101,19 @@ pub fn minimise<T: Copy, E>(items: [T], judge: fn([T]) -> Verdict fails E) -> Li
   left
 }
 
+// Runs a whole search in which every subset has the `kept` positions, and all that its changes
+// need. It fails before any trial if a position is outside the list.
+pub fn minimise_with_needs<T: Copy, E>(
+  items: [T],
+  judge: fn([T]) -> Verdict fails E,
+  needs: [Need] = [],
+  kept: [Int] = [],
+) -> List<T> fails E | NoSuchPosition {
+  var narrowing = AnySearch.new(items.size, needs, kept)
+  while narrowing.proposal() is some(positions) { narrowing.report(ask(items, positions, judge)) }
+  pick(items, narrowing.current())
+}
+
 // A search that's driven one trial at a time. Items are told apart by their positions, and are
 // never compared.
 pub type Minimiser<T> {
@@ -268,7 +281,7 @@ pub fn Minimiser.current_positions(self) -> [Size] {
 // The changes in the current set's free groups, as positions in `items`.
 pub fn Minimiser.free_positions(self) -> List<Size> { @search.free() }
 
-// A claim can't name a parameter's calls, so minimise only calls its judge through this.
+// A claim can't name a parameter's calls, so a judge is only called through this.
 fn ask<T: Copy, E>(items: [T], positions: [Size], judge: fn([T]) -> Verdict fails E) -> Verdict
     fails E {
   proved require every position in positions { position < items.size }

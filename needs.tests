@@ -1,5 +1,5 @@
 // Needs and kept changes, as a user of the package sees them.
-import ./minimiser { Minimiser, Need, NoSuchPosition, Progress, Verdict }
+import ./minimiser { Minimiser, Need, NoSuchPosition, Progress, Verdict, minimise_with_needs }
 
 fn fails_if(condition: Bool) -> Verdict {
   if condition { :failed } else { :passed }
@@ -7,11 +7,19 @@ fn fails_if(condition: Bool) -> Verdict {
 
 fn numbers(size: Size) -> List<Int> { List<Int>.filled_by(size, number => number) }
 
-// Drives a search to its end, on a list in which each item is its own position.
+// Drives a search to its end, on a list in which each item is its own position. It also checks that
+// a whole search asks the same questions, and gives the same result.
 fn driven(size: Size, needs: [Need], kept: [Int], judge: fn([Int]) -> Verdict) -> Minimiser<Int> {
   var search = Minimiser.with_needs(numbers(size), needs, kept)
-  while search.proposal() is some(subset) { search.report(judge(subset)) }
-  expect search.is_finished()
+  left = minimise_with_needs(numbers(size), subset => {
+    expect search.proposal() is some(proposal) and proposal == subset
+
+    verdict = judge(subset)
+    search.report(verdict)
+    verdict
+  }, needs, kept)
+
+  expect search.is_finished() and search.current() == left
   search
 }
 
@@ -83,6 +91,41 @@ test "a position outside the list is refused" {
   expect Minimiser.with_needs(numbers(5), [(-1, -1)]) fails NoSuchPosition { position: -1, .. }
 }
 
+test "a whole search refuses a position outside the list, and never calls its judge" {
+  (needs, kept): (List<Need>, List<Int>) = each(([(1, 5)], []), ([(5, 1)], []), ([], [5]))
+  var calls = 0
+  expect minimise_with_needs(numbers(5), _ => {
+    calls += 1
+    :passed
+  }, needs, kept) fails NoSuchPosition { position: 5, list_size: 5 }
+
+  expect calls == 0
+}
+
+data OutOfTime {}
+
+test "a whole search stops at its judge's first failure" {
+  var calls = 0
+  expect minimise_with_needs(
+    numbers(8),
+    _ => {
+      calls += 1
+      if calls == 2 { fail OutOfTime {} }
+      :passed
+    },
+    kept: [0],
+  ) fails OutOfTime {}
+
+  expect calls == 2
+}
+
+test "a chain of 100,000 changes takes logarithmically many trials" {
+  needs = numbers(100_000).flat_map(i => [(i, i - 1), (i, i - 2)]).filter(need => need.1 >= 0)
+  search = driven(100_000, needs, [], subset => fails_if(subset.has(61_803)))
+  expect search.current() == numbers(61_804) and search.free() == [61_803]
+  expect search.progress().trials <= 37
+}
+
 test "a repeated need, or a change that needs itself, is accepted" {
   search = driven(5, [(2, 2), (3, 1), (3, 1)], [], subset => fails_if(subset.has(3)))
   expect search.current() == [1, 3]
@@ -124,4 +167,14 @@ test "with no needs, all of the current set is free" {
   var search = Minimiser.new(numbers(4))
   search.report(:failed)
   expect search.free() == [0, 1] and search.free_positions() == [0, 1]
+}
+
+test "a whole search asks just what a Minimiser would" (
+  size: SmallSize,
+  pairs: List<(u8, u8)>,
+  verdicts: List<Verdict>,
+) {
+  needs = pairs.first_items(size).map(pair => (Int(pair.0) % size, Int(pair.1) % size))
+  var left = copy verdicts
+  _ = driven(size, needs, [], _ => left.pop() else :passed)
 }
