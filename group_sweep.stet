@@ -8,7 +8,10 @@
 // group that stays halves it, so the chunks follow the gaps between the groups that stay. Dropping
 // a group can make another one needless, so sweeps of single groups follow until one drops nothing.
 
+part proofs/group_trials
+
 import ./groups { Groups }
+import ./search { is_in_order }
 
 pub type GroupSweep {
   // The groups that the sweep has yet to pass. No group outside this set needs one that's in it.
@@ -20,10 +23,22 @@ pub type GroupSweep {
   is_repeat: Bool,
   pub readonly has_dropped: Bool = false,
 } where ahead.size >= 1 and stride >= 1 and suspects <= ahead.size
+  claim if @is_repeat { @stride == 1 and @suspects == 0 }
 
 // Starts on a set of groups. Returns none if the kept ones need all the rest.
 pub fn GroupSweep.first(groups: Groups, left: [Size]) -> GroupSweep? {
-  start(groups, left, is_repeat: false)
+  proved require is_in_order(left, groups.count), left.size <= groups.count
+  claim if result is some(sweep) { can_drop_from_back(groups, sweep.ahead, left) }
+  claim every group in left {
+    if groups.is_free(group, left) { not has_cleared(result, group) }
+  }
+
+  claim most_group_trials(result, left.size) <= left.size * left.size
+
+  sweep = start(groups, left, is_repeat: false)
+  proof sums_make_a_square(left.size)
+  proof sums_grow(sweep?.ahead.size else 0, left.size)
+  sweep
 }
 
 // Returns the groups to try dropping.
@@ -32,6 +47,23 @@ pub fn GroupSweep.chunk(self) -> [Size] { @ahead[@ahead.size - @width()..] }
 // Moves on from the chunk, into a new sweep if need be. Returns none when the last sweep is over.
 // `left` is the current set's groups, after any drop.
 pub fn GroupSweep.next(self, groups: Groups, left: [Size], was_dropped: Bool) -> GroupSweep? {
+  spec remaining = if was_dropped { @ahead[..@ahead.size - @chunk().size] } else { @ahead }
+
+  proved require is_in_order(left, groups.count),
+    left.size <= groups.count,
+    can_drop_from_back(groups, remaining, left)
+  claim if result is some(sweep) { can_drop_from_back(groups, sweep.ahead, left) }
+
+  // A free group is only passed by trying it alone.
+  claim every group in left {
+    if groups.is_free(group, left) and has_cleared(result, group) {
+      not was_dropped and (has_cleared(some(self), group) or @chunk() == [group])
+    }
+  }
+
+  claim most_group_trials(result, left.size)
+    < most_group_trials(some(self), if was_dropped { left.size + 1 } else { left.size })
+
   width = @width()
   if not was_dropped and width > 1 { return GroupSweep { ..self, suspects: width } }
 
@@ -42,6 +74,7 @@ pub fn GroupSweep.next(self, groups: Groups, left: [Size], was_dropped: Bool) ->
     groups.not_needed_by(@chunk(), @ahead)
   }
 
+  proof sums_grow(ahead.size, @ahead.size - 1)
   if ahead.is_empty() {
     return if has_dropped { start(groups, left, is_repeat: true) } else { none }
   }
@@ -51,6 +84,8 @@ pub fn GroupSweep.next(self, groups: Groups, left: [Size], was_dropped: Bool) ->
 }
 
 fn start(groups: Groups, left: [Size], is_repeat: Bool) -> GroupSweep? {
+  proved require is_in_order(left, groups.count), left.size <= groups.count
+
   ahead = groups.not_needed_by(groups.kept, left)
   if ahead.is_empty() { return none }
   GroupSweep { stride: if is_repeat { 1 } else { half_of(ahead.size) }, ahead, is_repeat }
@@ -67,3 +102,19 @@ fn GroupSweep.next_stride(self, was_dropped: Bool) -> Size {
 
 // Half of 1 rounds up to 1.
 fn half_of(count: Size) -> Size { (count + 1) / 2 }
+
+// The rest of this file defines terms for the claims.
+
+// These are some of the set's groups, and none is kept or is needed by the rest of the set.
+pub spec fn can_drop_from_back(groups: Groups, part: [Size], set: [Size]) -> Bool {
+  is_in_order(part, groups.count)
+    and part.size <= groups.count
+    and groups.is_unneeded(part, set)
+    and every group in part { set.has(group) and not groups.kept.has(group) }
+}
+
+// The sweep has passed this group, and may be the last sweep.
+pub spec fn has_cleared(next: GroupSweep?, group: Size) -> Bool {
+  sweep = next else return true
+  not sweep.has_dropped and not sweep.ahead.has(group)
+}

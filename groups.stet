@@ -5,6 +5,7 @@
 // needs. A set of groups is a list of their numbers, in ascending order.
 
 import graph { Graph }
+import ./search { is_in_order }
 
 // The change at the first position needs the one at the second.
 pub type Need = (Int, Int)
@@ -30,8 +31,20 @@ pub type Groups {
   // The groups that have a kept change.
   pub readonly kept: List<Size>,
 }
+  claim @count <= @group_of.size and @count <= 1 << 30
+  claim are_below(@group_of, @count) and are_below(@kept, @count)
+  claim every group in 0..@count { @group_of.has(group) }
+  claim every j in 0..@links.size {
+    @links[j].from < @count and every i in 0..j { @links[i].from >= @links[j].from }
+  }
 
 pub fn Groups.find(size: Size, needs: [Need], kept: [Int]) -> Groups fails NoSuchPosition {
+  claim succeeds == are_all_inside(needs, kept, size)
+  claim if fails problem { is_outside(problem, needs, kept, size) }
+  claim if succeeds {
+    result.group_of.size == size and result.stands_for(needs, kept)
+  }
+
   for (needer, needed) in needs {
     check_position(needer, size)
     check_position(needed, size)
@@ -42,6 +55,9 @@ pub fn Groups.find(size: Size, needs: [Need], kept: [Int]) -> Groups fails NoSuc
   whole = Graph.from_edges(size, needs) else panic("there are at most 2^30 changes and needs")
   components = whole.strongly_connected_components()
   group_of = components.labels.map(label => Size(label))
+
+  // The library doesn't prove that it numbers the groups in order, or that it uses every number.
+  if flags(group_of, components.count).has(false) { panic("every group has a change") }
 
   var links = List<Link>()
   for (needer, needed) in needs {
@@ -60,12 +76,22 @@ fn check_position(position: Int, list_size: Size) fails NoSuchPosition {
 
 // Returns the positions of the changes in these groups, in their original order.
 pub fn Groups.members(self, set: [Size]) -> List<Size> {
+  proved require are_below(set, @count)
+  claim @are_members(result, set) and result.size <= @group_of.size
+
   is_in_set = flags(set, @count)
   List<Size>.filled_by(@group_of.size, at => at).filter(at => is_in_set[@group_of[at]])
 }
 
 // Returns the groups of a set that aren't kept, and that no other group in it needs.
 pub fn Groups.free(self, set: [Size]) -> List<Size> {
+  proved require are_below(set, @count)
+  claim every group in 0..@count {
+    result.has(group) == (set.has(group) and @is_free(group, set))
+  }
+
+  claim are_below(result, @count)
+
   is_in_set = flags(set, @count)
   var is_held = flags(@kept, @count)
   for link in @links {
@@ -77,9 +103,34 @@ pub fn Groups.free(self, set: [Size]) -> List<Size> {
 
 // Returns a set without the groups that have to stay, and without all that those need in it.
 pub fn Groups.not_needed_by(self, staying: [Size], set: [Size]) -> List<Size> {
+  proved require are_below(staying, @count), are_below(set, @count)
+  claim result.size <= set.size
+  claim if is_in_order(set, @count) { is_in_order(result, @count) }
+  claim every group in result { set.has(group) and not staying.has(group) }
+  claim @is_unneeded(result, set)
+
+  // Whatever is left out has to stay, or is needed by something else that's left out.
+  claim every group in set {
+    result.has(group) or staying.has(group) or any link in @links {
+      link.to == group and set.has(link.from) and not result.has(link.from)
+    }
+  }
+
   is_in_set = flags(set, @count)
   var is_held = flags(staying, @count)
-  for link in @links {
+  for at, link in @links {
+    invariant is_held.size == @count
+    invariant every group in staying { is_held[group] }
+    invariant every done in @links[..at] {
+      if set.has(done.from) and is_held[done.from] { is_held[done.to] }
+    }
+
+    invariant every group in 0..@count {
+      not is_held[group] or staying.has(group) or any cause in @links {
+        cause.to == group and set.has(cause.from) and is_held[cause.from]
+      }
+    }
+
     if is_in_set[link.from] and is_held[link.from] { is_held[link.to] = true }
   }
 
@@ -87,8 +138,77 @@ pub fn Groups.not_needed_by(self, staying: [Size], set: [Size]) -> List<Size> {
 }
 
 // Returns a flag for each group, which says whether it's in the set.
-fn flags(set: [Size], count: Size) -> List<Bool> {
+pub fn flags(set: [Size], count: Size) -> List<Bool> {
+  proved require are_below(set, count)
+  claim result.size == count and every group in 0..count { result[group] == set.has(group) }
+
   var is_in_set = List.filled(count, false)
   for group in set { is_in_set[group] = true }
   is_in_set
+}
+
+// The rest of this file defines terms for the claims.
+
+pub spec fn are_below(groups: [Size], count: Int) -> Bool {
+  every group in groups { group < count }
+}
+
+pub spec fn are_all_inside(needs: [Need], kept: [Int], size: Int) -> Bool {
+  (every need in needs { 0 <= need.0 < size and 0 <= need.1 < size })
+    and every position in kept { 0 <= position < size }
+}
+
+// The failure names a position that was given, and that's outside the list.
+pub spec fn is_outside(problem: NoSuchPosition, needs: [Need], kept: [Int], size: Int) -> Bool {
+  position = problem.position
+  problem.list_size == size
+    and not 0 <= position < size
+    and (kept.has(position) or any need in needs { need.0 == position or need.1 == position })
+}
+
+// The links and the kept groups are just what these needs and kept positions give.
+pub spec fn Groups.stands_for(self, needs: [Need], kept: [Int]) -> Bool {
+  are_all_inside(needs, kept, @group_of.size)
+    and @kept.size == kept.size
+    and (every i in 0..kept.size { @kept[i] == @group_of[kept[i]] })
+    and (every need in needs {
+      @group_of[need.0] == @group_of[need.1] or any link in @links {
+        link.from == @group_of[need.0] and link.to == @group_of[need.1]
+      }
+    })
+    and every link in @links {
+      any need in needs {
+        link.from == @group_of[need.0] and link.to == @group_of[need.1]
+      }
+    }
+}
+
+pub spec fn Groups.are_members(self, positions: [Size], set: [Size]) -> Bool {
+  is_in_order(positions, @group_of.size)
+    and every at in 0..@group_of.size { positions.has(at) == set.has(@group_of[at]) }
+}
+
+// The set has the kept groups, and all that its own groups need.
+pub spec fn Groups.is_complete(self, set: [Size]) -> Bool {
+  (every group in @kept { set.has(group) }) and every link in @links {
+    if set.has(link.from) { set.has(link.to) }
+  }
+}
+
+// Nothing in the rest of the set needs a group in this part of it.
+pub spec fn Groups.is_unneeded(self, part: [Size], set: [Size]) -> Bool {
+  every link in @links {
+    if set.has(link.from) and part.has(link.to) { part.has(link.from) }
+  }
+}
+
+pub spec fn Groups.is_free(self, group: Size, set: [Size]) -> Bool {
+  not @kept.has(group) and every link in @links { link.to != group or not set.has(link.from) }
+}
+
+pub spec fn Groups.first_member(self, group: Size) -> Int {
+  require group < @count
+  claim 0 <= result < @group_of.size and @group_of[result] == group
+
+  @group_of.find(group) else 0
 }

@@ -1,0 +1,218 @@
+// Why remembering the groups that a subset lacks is as good as remembering the subset.
+
+part of group_search
+
+spec fn remembers(needed: [Set<Size>], chunk: [Size]) -> Bool {
+  any known in needed { is_same_set(known, chunk) }
+}
+
+spec fn is_same_set(known: Set<Size>, chunk: [Size]) -> Bool {
+  (every group in known { chunk.has(group) }) and every group in chunk { known.has(group) }
+}
+
+// The subset has the changes of the groups that are left, apart from this chunk's.
+spec fn lacks_just(subset: [Size], chunk: Set<Size>, groups: Groups, left: [Size]) -> Bool {
+  is_in_order(subset, groups.group_of.size)
+    and (every group in chunk { left.has(group) })
+    and every at, group in groups.group_of {
+      subset.has(at) == (left.has(group) and not chunk.has(group))
+    }
+}
+
+// A subset can't be proposed if it's the whole current set, or it has a change that has been
+// dropped, or a remembered chunk stands for it.
+spec fn is_ruled_out(subset: [Size], groups: Groups, left: [Size], needed: [Set<Size>]) -> Bool {
+  groups.are_members(subset, left)
+    or (any at, group in groups.group_of { subset.has(at) and not left.has(group) })
+    or any chunk in needed { lacks_just(subset, chunk, groups, left) }
+}
+
+spec fn was_tried(chunk: Set<Size>, groups: Groups, left: [Size], history: [Trial]) -> Bool {
+  any trial in history {
+    lacks_just(trial.subset, chunk, groups, left) and trial.verdict is not :failed
+  }
+}
+
+// The free groups that the last sweep has passed are each known to be needed.
+spec fn cleared_groups_are_needed(
+  groups: Groups,
+  left: [Size],
+  sweep: GroupSweep?,
+  needed: [Set<Size>],
+) -> Bool {
+  every group in left {
+    if groups.is_free(group, left) and has_cleared(sweep, group) { remembers(needed, [group]) }
+  }
+}
+
+// The later set is the earlier one without this chunk.
+spec fn is_without(later: [Size], earlier: [Size], chunk: [Size]) -> Bool {
+  (every group in later { earlier.has(group) and not chunk.has(group) })
+    and every group in earlier { later.has(group) or chunk.has(group) }
+}
+
+// What's ahead of the chunk can still be dropped once the chunk has gone, and nothing that's left
+// needs the chunk, since a group's needs come before it.
+proof fn chunk_can_go(groups: Groups, left: [Size], sweep: GroupSweep, later: [Size]) {
+  require groups.is_complete(left), can_drop_from_back(groups, sweep.ahead, left)
+  require is_without(later, left, sweep.chunk())
+  claim groups.is_complete(later)
+  claim can_drop_from_back(groups, sweep.ahead[..sweep.ahead.size - sweep.chunk().size], later)
+  claim every group in sweep.chunk() { left.has(group) }
+
+  chunk = sweep.chunk()
+  rest = sweep.ahead[..sweep.ahead.size - chunk.size]
+  prove every group in sweep.ahead {
+    if group >= chunk[0] { chunk.has(group) } else { rest.has(group) }
+  }
+
+  prove every group in chunk { sweep.ahead.has(group) and group >= chunk[0] }
+  prove every group in rest { sweep.ahead.has(group) and group < chunk[0] }
+}
+
+// A list without one of its items is shorter.
+proof fn is_shorter(later: [Size], earlier: [Size], limit: Int, missing: Size) {
+  decreases earlier.size
+  require is_in_order(later, limit), is_in_order(earlier, limit)
+  require every item in later { earlier.has(item) }
+  claim later.size <= earlier.size
+  claim if earlier.has(missing) and not later.has(missing) { later.size < earlier.size }
+
+  if later.size == 0 { return }
+  prove earlier.has(later[later.size - 1])
+  is_shared = later[later.size - 1] == earlier[earlier.size - 1]
+  is_shorter(
+    if is_shared { later[..later.size - 1] } else { later },
+    earlier[..earlier.size - 1],
+    limit,
+    missing,
+  )
+}
+
+// Dropping a chunk that isn't remembered gives a smaller subset, which isn't ruled out.
+proof fn unknown_chunk_is_new(
+  groups: Groups,
+  left: [Size],
+  needed: [Set<Size>],
+  chunk: [Size],
+  later: [Size],
+  current: [Size],
+  subset: [Size],
+) {
+  require is_in_order(left, groups.count), chunk.size >= 1, every group in chunk { left.has(group) }
+  require is_without(later, left, chunk), not remembers(needed, chunk)
+  require groups.are_members(current, left), groups.are_members(subset, later)
+  claim not is_ruled_out(subset, groups, left, needed)
+  claim subset.size < current.size and every position in subset { current.has(position) }
+
+  prove left.has(chunk[0])
+
+  at = groups.first_member(chunk[0])
+  prove current.has(at) and not subset.has(at)
+  is_shorter(subset, current, groups.group_of.size, at)
+  prove every known in needed {
+    if lacks_just(subset, known, groups, left) { is_same_set(known, chunk) }
+  } by {
+    prove every group in left { known.has(group) == chunk.has(group) } by {
+      member = groups.first_member(group)
+      prove subset.has(member) == later.has(group)
+    }
+  }
+}
+
+// This is what the earlier memory becomes when a chunk is dropped.
+spec fn follows(later: [Set<Size>], earlier: [Set<Size>], dropped: Set<Size>) -> Bool {
+  (every was in earlier {
+    (any group in dropped { not was.has(group) })
+      or any chunk in later { is_rest_of(chunk, was, dropped) }
+  })
+    and every chunk in later {
+      any was in earlier { is_rest_of(chunk, was, dropped) }
+    }
+}
+
+spec fn is_rest_of(chunk: Set<Size>, was: Set<Size>, dropped: Set<Size>) -> Bool {
+  (every group in dropped { was.has(group) })
+    and (every group in chunk { was.has(group) and not dropped.has(group) })
+    and every group in was { chunk.has(group) or dropped.has(group) }
+}
+
+// A chunk that's shortened stands for the same subset.
+proof fn shortening_keeps_subset(
+  groups: Groups,
+  left: [Size],
+  later: [Size],
+  dropped: Set<Size>,
+  was: Set<Size>,
+  chunk: Set<Size>,
+  subset: [Size],
+) {
+  require is_without(later, left, dropped.keys()), is_rest_of(chunk, was, dropped)
+  require lacks_just(subset, was, groups, left)
+  claim lacks_just(subset, chunk, groups, later)
+}
+
+// A subset that's ruled out stays so after a drop.
+proof fn stays_ruled_out(
+  groups: Groups,
+  left: [Size],
+  later: [Size],
+  dropped: Set<Size>,
+  earlier: [Set<Size>],
+  needed: [Set<Size>],
+  subset: [Size],
+) {
+  require is_in_order(left, groups.count), is_without(later, left, dropped.keys())
+  require dropped.size >= 1, every group in dropped { left.has(group) }
+  require follows(needed, earlier, dropped), is_ruled_out(subset, groups, left, earlier)
+  claim is_ruled_out(subset, groups, later, needed)
+
+  prove every group in dropped {
+    groups.group_of[groups.first_member(group)] == group and not later.has(group)
+  }
+
+  prove left.has(dropped.keys()[0])
+  prove every was in earlier {
+    if lacks_just(subset, was, groups, left) { is_ruled_out(subset, groups, later, needed) }
+  } by {
+    prove every chunk in needed {
+      if is_rest_of(chunk, was, dropped) { lacks_just(subset, chunk, groups, later) }
+    } by {
+      shortening_keeps_subset(groups, left, later, dropped, was, chunk, subset)
+    }
+  }
+}
+
+// After a drop, each remembered chunk stands for a subset that one stood for before.
+proof fn stays_tried(
+  groups: Groups,
+  left: [Size],
+  later: [Size],
+  dropped: Set<Size>,
+  was: Set<Size>,
+  chunk: Set<Size>,
+  history: [Trial],
+) {
+  require is_without(later, left, dropped.keys()), is_rest_of(chunk, was, dropped)
+  require was_tried(was, groups, left, history)
+  claim was_tried(chunk, groups, later, history)
+
+  prove every trial in history {
+    if lacks_just(trial.subset, was, groups, left) {
+      lacks_just(trial.subset, chunk, groups, later)
+    }
+  } by {
+    shortening_keeps_subset(groups, left, later, dropped, was, chunk, trial.subset)
+  }
+}
+
+proof fn full_list_has_every_position(positions: [Size], total: Int) {
+  decreases max(total, 0)
+  require total >= 0, is_in_order(positions, total), every at in 0..total { positions.has(at) }
+  claim is_full_list(positions, total)
+
+  if total == 0 { return }
+  prove positions.has(total - 1)
+  prove positions[positions.size - 1] == total - 1
+  full_list_has_every_position(positions[..positions.size - 1], total - 1)
+}
