@@ -2,12 +2,22 @@
 // the current set without one range, so the plain search can do with far less time and memory.
 
 import ./group_search { GroupSearch }
-import ./groups { Groups, Need, NoSuchPosition }
-import ./search { Search, Trial, Verdict }
+import ./groups { Groups, Need, NoSuchPosition, are_all_inside, is_outside }
+import ./search { Search, Trial, Verdict, is_full_list, is_in_order }
+import ./ties { Ties, has_what_it_needs }
 
 pub type AnySearch = plain(Search) | grouped(GroupSearch)
 
 pub fn AnySearch.new(size: Size, needs: [Need], kept: [Int]) -> AnySearch fails NoSuchPosition {
+  claim succeeds == are_all_inside(needs, kept, size)
+  claim if fails problem { is_outside(problem, needs, kept, size) }
+  claim if succeeds {
+    result.total() == size
+      and result.ties().are_for(needs, kept)
+      and result.history().size == 0
+      and is_full_list(result.current(), size)
+  }
+
   // A change that needs itself is the same as one that needs nothing.
   if kept.is_empty() and needs.all(((needer, needed)) => needer == needed and 0 <= needer < size) {
     return :plain(Search.new(size))
@@ -17,6 +27,8 @@ pub fn AnySearch.new(size: Size, needs: [Need], kept: [Int]) -> AnySearch fails 
 }
 
 pub fn AnySearch.is_finished(self) -> Bool {
+  claim if result { @ties().is_minimal(@current(), @history()) }
+
   match self {
     :plain(search) => search.is_finished()
     :grouped(search) => search.is_finished()
@@ -24,6 +36,13 @@ pub fn AnySearch.is_finished(self) -> Bool {
 }
 
 pub fn AnySearch.proposal(self) -> List<Size>? {
+  claim (result is none) == @is_finished()
+  claim if result is some(subset) {
+    is_in_order(subset, @total())
+      and has_what_it_needs(subset, @ties().needs, @ties().kept)
+      and every trial in @history() { trial.subset != subset }
+  }
+
   match self {
     :plain(search) => search.proposal()
     :grouped(search) => search.proposal()
@@ -32,6 +51,12 @@ pub fn AnySearch.proposal(self) -> List<Size>? {
 
 pub fn AnySearch.report(edit self, verdict: Verdict) {
   require not @is_finished()
+  claim (old self).proposal() is some(subset)
+    and @history() == (old self).history() + [Trial { subset, verdict }]
+    and @current() == if verdict is :failed { subset } else { (old self).current() }
+  claim @total() == (old self).total() and identical(@ties(), (old self).ties())
+  claim (self is :plain(_)) == (old self is :plain(_))
+  claim terminates
 
   match edit self {
     :plain(search) => search.report(verdict)
@@ -54,6 +79,8 @@ pub fn AnySearch.free(self) -> List<Size> {
 }
 
 pub fn AnySearch.trials(self) -> Int {
+  claim result == @history().size and result <= @total() * @total()
+
   match self {
     :plain(search) => search.trials
     :grouped(search) => search.trials
@@ -80,5 +107,12 @@ pub spec fn AnySearch.history(self) -> [Trial] {
   match self {
     :plain(search) => search.history
     :grouped(search) => search.history
+  }
+}
+
+pub spec fn AnySearch.ties(self) -> Ties {
+  match self {
+    :plain(search) => Ties { needs: [], kept: [], group_of: range_list(0, search.total) }
+    :grouped(search) => search.groups.ties()
   }
 }

@@ -6,8 +6,11 @@ part proofs/group_search
 import ./group_sweep {
   GroupSweep, can_drop_from_back, has_cleared, most_group_trials, most_trials_grow,
 }
-import ./groups { Groups, are_below, flags }
+import ./groups {
+  Groups, are_below, flags, members_have_what_they_need, members_of_free_groups_are_free,
+}
 import ./search { Trial, Verdict, is_full_list, is_in_order, one_more }
+import ./ties { has_what_it_needs }
 
 pub type GroupSearch {
   pub readonly groups: Groups,
@@ -26,6 +29,7 @@ pub type GroupSearch {
   claim is_in_order(@left, @groups.count) and @left.size <= @groups.count
   claim @groups.is_complete(@left)
   claim @groups.are_members(@current, @left) and @current.size <= @groups.group_of.size
+  claim has_what_it_needs(@current, @groups.ties().needs, @groups.ties().kept)
   // The current set is the full list, or a subset that was reported to fail.
   claim is_full_list(@current, @groups.group_of.size)
     or any trial in @history { trial.subset == @current and trial.verdict is :failed }
@@ -53,11 +57,28 @@ pub fn GroupSearch.new(take groups: Groups) -> GroupSearch {
   prove every group in 0..groups.count { left[group] == group and left.has(group) }
   current = groups.members(left)
   proof full_list_has_every_position(current, groups.group_of.size)
+  proof members_have_what_they_need(groups, left, current)
   sweep = GroupSweep.first(groups, left)
   GroupSearch { groups, current, left, sweep }
 }
 
-pub fn GroupSearch.is_finished(self) -> Bool { @sweep is none }
+pub fn GroupSearch.is_finished(self) -> Bool {
+  claim if result { @groups.ties().is_minimal(@current, @history) } by {
+    prove every change in @current {
+      if @groups.ties().is_free(change, @current) {
+        any trial in @history {
+          @groups.ties().lacks_group(trial.subset, change, @current)
+            and trial.verdict is not :failed
+        }
+      }
+    } by {
+      members_of_free_groups_are_free(@groups, @left, @current, change)
+      needed_group_was_tried(@groups, @left, @current, @needed, @history, change)
+    }
+  }
+
+  @sweep is none
+}
 
 // Returns the subset that's waiting for a verdict, or none if the search has finished.
 pub fn GroupSearch.proposal(self) -> List<Size>? {
@@ -66,6 +87,10 @@ pub fn GroupSearch.proposal(self) -> List<Size>? {
     is_in_order(subset, @total())
       and subset.size < @current.size
       and every position in subset { @current.has(position) }
+  }
+
+  claim if result is some(subset) {
+    has_what_it_needs(subset, @groups.ties().needs, @groups.ties().kept)
   }
 
   // No subset is proposed twice.
@@ -80,6 +105,7 @@ pub fn GroupSearch.proposal(self) -> List<Size>? {
   subset = @groups.members(rest)
   proof chunk_can_go(@groups, @left, sweep, rest)
   proof unknown_chunk_is_new(@groups, @left, @needed, sweep.chunk(), rest, @current, subset)
+  proof members_have_what_they_need(@groups, rest, subset)
   subset
 }
 
@@ -137,7 +163,16 @@ pub fn GroupSearch.report(edit self, verdict: Verdict) {
 }
 
 // Returns the positions of the changes in the current set's free groups.
-pub fn GroupSearch.free(self) -> List<Size> { @groups.members(@groups.free(@left)) }
+pub fn GroupSearch.free(self) -> List<Size> {
+  claim is_in_order(result, @total())
+  claim every at in 0..@total() {
+    result.has(at) == (@current.has(at) and @groups.ties().is_free(at, @current))
+  } by {
+    members_of_free_groups_are_free(@groups, @left, @current, at)
+  }
+
+  @groups.members(@groups.free(@left))
+}
 
 fn without(left: [Size], chunk: [Size], count: Size) -> List<Size> {
   proved require is_in_order(left, count), are_below(chunk, count)

@@ -4,8 +4,11 @@
 // group by itself. The groups are numbered from 0, so that each comes after all those that it
 // needs. A set of groups is a list of their numbers, in ascending order.
 
+part proofs/groups
+
 import graph { Graph }
 import ./search { is_in_order }
+import ./ties { Ties, has_what_it_needs }
 
 // The change at the first position needs the one at the second.
 pub type Need = (Int, Int)
@@ -30,10 +33,13 @@ pub type Groups {
   links: List<Link>,
   // The groups that have a kept change.
   pub readonly kept: List<Size>,
+  given_needs: ProofOnly<List<Need>>,
+  given_kept: ProofOnly<List<Int>>,
 }
   claim @count <= @group_of.size and @count <= 1 << 30
   claim are_below(@group_of, @count) and are_below(@kept, @count)
   claim every group in 0..@count { @group_of.has(group) }
+  claim @stands_for(@given_needs, @given_kept)
   claim every j in 0..@links.size {
     @links[j].from < @count and every i in 0..j { @links[i].from >= @links[j].from }
   }
@@ -42,7 +48,7 @@ pub fn Groups.find(size: Size, needs: [Need], kept: [Int]) -> Groups fails NoSuc
   claim succeeds == are_all_inside(needs, kept, size)
   claim if fails problem { is_outside(problem, needs, kept, size) }
   claim if succeeds {
-    result.group_of.size == size and result.stands_for(needs, kept)
+    result.group_of.size == size and result.ties().needs == needs and result.ties().kept == kept
   }
 
   for (needer, needed) in needs {
@@ -67,7 +73,14 @@ pub fn Groups.find(size: Size, needs: [Need], kept: [Int]) -> Groups fails NoSuc
   }
 
   links.sort_by_int(link => -link.from)
-  Groups { count: components.count, group_of, links, kept: kept.map(at => group_of[at]) }
+  Groups {
+    count: components.count,
+    group_of,
+    links,
+    kept: kept.map(at => group_of[at]),
+    given_needs: proof_only(needs),
+    given_kept: proof_only(kept),
+  }
 }
 
 fn check_position(position: Int, list_size: Size) fails NoSuchPosition {
@@ -166,8 +179,12 @@ pub spec fn is_outside(problem: NoSuchPosition, needs: [Need], kept: [Int], size
     and (kept.has(position) or any need in needs { need.0 == position or need.1 == position })
 }
 
+pub spec fn Groups.ties(self) -> Ties {
+  Ties { needs: @given_needs, kept: @given_kept, group_of: @group_of }
+}
+
 // The links and the kept groups are just what these needs and kept positions give.
-pub spec fn Groups.stands_for(self, needs: [Need], kept: [Int]) -> Bool {
+spec fn Groups.stands_for(self, needs: [Need], kept: [Int]) -> Bool {
   are_all_inside(needs, kept, @group_of.size)
     and @kept.size == kept.size
     and (every i in 0..kept.size { @kept[i] == @group_of[kept[i]] })

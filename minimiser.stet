@@ -7,9 +7,10 @@ pub module
 must only panic explicitly
 
 import ./any_search { AnySearch }
-import ./groups
+import ./groups { are_all_inside, is_outside }
 import ./search { Search, did_not_fail, is_full_list, is_in_order, is_lone_culprit }
 import ./sweep { ceil_log2 }
+import ./ties { has_what_it_needs }
 
 // What the caller found when it tried a subset: `:failed`, `:passed` or `:unresolved`.
 pub type Verdict = search.Verdict
@@ -109,9 +110,57 @@ pub fn minimise_with_needs<T: Copy, E>(
   needs: [Need] = [],
   kept: [Int] = [],
 ) -> List<T> fails E | NoSuchPosition {
+  // The judge isn't asked anything unless every position is inside the list.
+  claim before ask(_, _, _) { are_all_inside(needs, kept, items.size) }
+  claim fails == (not are_all_inside(needs, kept, items.size) or ask failed _)
+
+  // It's shown items in their original order, with the kept ones and all that they need. It's never
+  // shown the same subset twice, and at most quadratically many.
+  claim before ask(_, positions, _) {
+    is_in_order(positions, items.size) and has_what_it_needs(positions, needs, kept)
+  }
+
+  claim before ask(_, positions, _) { ask(positions: positions) never called }
+  claim ask.calls.size <= items.size * items.size
+
+  // The result is such a subset too, and can't do without any one of its free groups.
+  claim if succeeds {
+    any AnySearch.new(_, _, _) returned start {
+      any left: List<Size> {
+        is_in_order(left, items.size)
+          and is_picked(result, items, left)
+          and has_what_it_needs(left, needs, kept)
+          and start.ties().are_for(needs, kept)
+          and were_groups_judged_minimal(left, start.ties())
+      }
+    }
+  }
+
+  claim terminates
+
   var narrowing = AnySearch.new(items.size, needs, kept)
-  while narrowing.proposal() is some(positions) { narrowing.report(ask(items, positions, judge)) }
-  pick(items, narrowing.current())
+  spec first_ties = narrowing.ties()
+  while narrowing.proposal() is some(positions) {
+    decreases items.size * items.size - narrowing.trials()
+    invariant narrowing.total() == items.size and identical(narrowing.ties(), first_ties)
+    invariant ask.calls.size == narrowing.trials() and ask never failed
+    invariant every ask(_, asked, _) returned _ {
+      any trial in narrowing.history() { trial.subset == asked }
+    }
+
+    invariant every trial in narrowing.history() {
+      any ask(_, asked, _) returned verdict { asked == trial.subset and verdict == trial.verdict }
+    }
+
+    narrowing.report(ask(items, positions, judge))
+  }
+
+  prove narrowing.is_finished()
+  prove were_groups_judged_minimal(narrowing.current(), first_ties)
+  prove has_what_it_needs(narrowing.current(), needs, kept)
+  left = pick(items, narrowing.current())
+  prove is_picked(left, items, narrowing.current())
+  left
 }
 
 // A search that's driven one trial at a time. Items are told apart by their positions, and are
@@ -144,7 +193,7 @@ Progress is Shown {
 pub fn Minimiser.new(take items: List<T>) -> Minimiser<T> {
   claim identical(result.items, old items) and result.history().size == 0
   claim is_full_list(result.current_positions(), result.items.size)
-  claim result.is_plain()
+  claim result.is_plain() and result.ties().are_for([], [])
 
   size = items.size
   Minimiser { items, search: :plain(Search.new(size)) }
@@ -156,6 +205,18 @@ pub fn Minimiser.with_needs(
   needs: [Need] = [],
   kept: [Int] = [],
 ) -> Minimiser<T> fails NoSuchPosition {
+  // It's refused just when a position is outside the list, and the failure names one that is.
+  claim succeeds == are_all_inside(needs, kept, old items.size)
+  claim if fails problem { is_outside(problem, needs, kept, old items.size) }
+
+  claim if succeeds {
+    identical(result.items, old items) and result.history().size == 0
+  }
+
+  claim if succeeds { is_full_list(result.current_positions(), result.items.size) }
+  claim if succeeds { result.ties().are_for(needs, kept) }
+  claim if succeeds and needs.is_empty() and kept.is_empty() { result.is_plain() }
+
   size = items.size
   Minimiser { items, search: AnySearch.new(size, needs, kept) }
 }
@@ -180,6 +241,7 @@ pub fn Minimiser.report(edit self, verdict: Verdict) {
       == if verdict is :failed { subset } else { (old self).current_positions() }
 
   claim identical(@items, old @items) and @is_plain() == (old self).is_plain()
+  claim identical(@ties(), (old self).ties())
   claim terminates
 
   @search.report(verdict)
@@ -204,6 +266,7 @@ pub fn Minimiser.free<T: Copy>(self) -> List<T> {
 pub fn Minimiser.is_finished(self) -> Bool {
   spec positions = @current_positions()
 
+  claim if result { @ties().is_minimal(positions, @history()) }
   claim if result and @is_plain() {
     every at in 0..positions.size { did_not_fail(@history(), positions.without(at)) }
   }
@@ -247,6 +310,9 @@ pub fn Minimiser.proposal_positions(self) -> List<Size>? {
   claim (result is none) == @is_finished()
   claim if result is some(subset) { is_in_order(subset, @items.size) }
 
+  // It has all the kept changes, and everything that its changes need.
+  claim if result is some(subset) { has_what_it_needs(subset, @ties().needs, @ties().kept) }
+
   // It only has items of the current set, and not all of them, so it's never the full list.
   claim if result is some(subset) {
     subset.size < @current_positions().size
@@ -265,6 +331,7 @@ pub fn Minimiser.proposal_positions(self) -> List<Size>? {
 // The current set as positions in `items`.
 pub fn Minimiser.current_positions(self) -> [Size] {
   claim is_in_order(result, @items.size)
+  claim has_what_it_needs(result, @ties().needs, @ties().kept)
 
   // It's the full list, or a subset that was reported to fail.
   claim is_full_list(result, @items.size)
@@ -279,7 +346,16 @@ pub fn Minimiser.current_positions(self) -> [Size] {
 }
 
 // The changes in the current set's free groups, as positions in `items`.
-pub fn Minimiser.free_positions(self) -> List<Size> { @search.free() }
+pub fn Minimiser.free_positions(self) -> List<Size> {
+  spec positions = @current_positions()
+
+  claim is_in_order(result, @items.size)
+  claim every at in 0..@items.size {
+    result.has(at) == (positions.has(at) and @ties().is_free(at, positions))
+  }
+
+  @search.free()
+}
 
 // A claim can't name a parameter's calls, so a judge is only called through this.
 fn ask<T: Copy, E>(items: [T], positions: [Size], judge: fn([T]) -> Verdict fails E) -> Verdict
@@ -306,6 +382,11 @@ pub type Trial = search.Trial
 // Every proposal that has had a verdict, oldest first.
 pub spec fn Minimiser.history(self) -> [Trial] { @search.history() }
 
+// The needs and the kept positions, and the groups that were found for them.
+pub type Ties = ties.Ties
+
+pub spec fn Minimiser.ties(self) -> Ties { @search.ties() }
+
 // No change is kept, or needs another. So each is a free group by itself.
 pub spec fn Minimiser.is_plain(self) -> Bool { @search is :plain(_) }
 
@@ -327,6 +408,19 @@ spec fn was_judged_minimal(kept: [Size], total: Int) -> Bool {
   (is_full_list(kept, total) or any ask(_, asked, _) returned :failed { asked == kept })
     and every at in 0..kept.size {
       any ask(_, asked, _) returned verdict { asked == kept.without(at) and verdict is not :failed }
+    }
+}
+
+// The same, where the judge has been asked about them without each of their free groups.
+spec fn were_groups_judged_minimal(left: [Size], tied: Ties) -> Bool {
+  (is_full_list(left, tied.group_of.size)
+      or any ask(_, asked, _) returned :failed { asked == left })
+    and every change in left {
+      if tied.is_free(change, left) {
+        any ask(_, asked, _) returned verdict {
+          tied.lacks_group(asked, change, left) and verdict is not :failed
+        }
+      }
     }
 }
 

@@ -1,7 +1,10 @@
 // This file is only here for its proofs. It has no "pub module" line, so users can't import it.
-import ./minimiser { Minimiser, Verdict, is_picked, minimise }
+import graph
+import ./groups { Groups }
+import ./minimiser { Minimiser, Need, Verdict, is_picked, minimise, minimise_with_needs }
 import ./search { is_in_order, one_more }
 import ./sweep { ceil_log2 }
+import ./ties { has_what_it_needs }
 
 // A function that takes a closure is proved for the closures that it's given. These two lists can
 // spell out any repeatable judge, so this call has minimise's claims proved for all of those.
@@ -25,6 +28,7 @@ pub fn use_every_method(take items: List<Int>, edit ongoing: Minimiser<Int>, ver
   _ = Minimiser.new(items)
   _ = (ongoing.proposal(), ongoing.proposal_positions())
   _ = (ongoing.current(), ongoing.current_positions())
+  _ = (ongoing.free(), ongoing.free_positions())
   _ = "{ongoing.progress()}"
   if not ongoing.is_finished() { ongoing.report(verdict) }
 }
@@ -122,6 +126,32 @@ pub fn minimise_with_watched_judge(items: [Int]) -> List<Int> {
   }
 
   left
+}
+
+pub fn minimise_needs_with_watched_judge(items: [Int], needs: [Need], kept: [Int]) -> List<Int> {
+  // The judge is called once in each `ask`, and nowhere else.
+  claim before Judge.verdict_on(_) { Judge.verdict_on.calls.size == minimiser.ask.calls.size }
+  claim if succeeds { Judge.verdict_on.calls.size == minimiser.ask.calls.size }
+
+  // It's shown the list's items in their original order, with the kept ones and all that they need.
+  claim before Judge.verdict_on(subset) {
+    any positions: List<Size> {
+      is_in_order(positions, items.size)
+        and is_picked(subset, items, positions)
+        and has_what_it_needs(positions, needs, kept)
+    }
+  }
+
+  // Only the finding of groups may panic, and that's done before any trial.
+  claim never panics except [
+    one_more,
+    Groups.find,
+    graph.Graph.checked,
+    graph.Graph.strongly_connected_components,
+    graph.components_of,
+  ]
+
+  minimise_with_needs(items, subset => Judge.verdict_on(subset), needs, kept)
 }
 
 // A judge that fails a subset just when it has the culprit.

@@ -216,3 +216,19 @@ proof fn full_list_has_every_position(positions: [Size], total: Int) {
   prove positions[positions.size - 1] == total - 1
   full_list_has_every_position(positions[..positions.size - 1], total - 1)
 }
+
+proof fn needed_group_was_tried(
+  groups: Groups,
+  left: [Size],
+  current: [Size],
+  needed: [Set<Size>],
+  history: [Trial],
+  change: Size,
+) {
+  require groups.are_members(current, left), change < groups.group_of.size
+  require remembers(needed, [groups.group_of[change]])
+  require every chunk in needed { was_tried(chunk, groups, left, history) }
+  claim any trial in history {
+    groups.ties().lacks_group(trial.subset, change, current) and trial.verdict is not :failed
+  }
+}

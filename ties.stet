@@ -1,0 +1,51 @@
+// Defines terms for the claims about needs and kept changes. They only speak of positions, as the
+// caller does.
+
+import ./search { Trial, is_in_order }
+
+// What ties the changes together. `group_of` numbers the groups that were found for them.
+pub spec data Ties { needs: List<(Int, Int)>, kept: List<Int>, group_of: List<Int> }
+
+// These are the caller's needs and kept positions, apart from any change that needs itself.
+pub spec fn Ties.are_for(self, needs: [(Int, Int)], kept: [Int]) -> Bool {
+  @kept == kept
+    and (every need in needs { need.0 == need.1 or @needs.has(need) })
+    and every need in @needs { needs.has(need) }
+}
+
+// The subset has all the kept changes, and everything that its changes need.
+pub spec fn has_what_it_needs(subset: [Int], needs: [(Int, Int)], kept: [Int]) -> Bool {
+  (every position in kept { subset.has(position) }) and every need in needs {
+    if subset.has(need.0) { subset.has(need.1) }
+  }
+}
+
+// None of the changes in this one's group is kept, and no other change in the set needs one of
+// them.
+pub spec fn Ties.is_free(self, change: Int, set: [Int]) -> Bool {
+  (every position in @kept { not @are_grouped(position, change) }) and every need in @needs {
+    if set.has(need.0) and @are_grouped(need.1, change) { @are_grouped(need.0, change) }
+  }
+}
+
+// The subset is the set without this change's group.
+pub spec fn Ties.lacks_group(self, subset: [Size], change: Int, set: [Int]) -> Bool {
+  is_in_order(subset, @group_of.size) and every at in 0..@group_of.size {
+    subset.has(at) == (set.has(at) and not @are_grouped(at, change))
+  }
+}
+
+// The set was proposed without each of its free groups, and none of those trials failed.
+pub spec fn Ties.is_minimal(self, set: [Int], history: [Trial]) -> Bool {
+  every change in set {
+    if @is_free(change, set) {
+      any trial in history {
+        @lacks_group(trial.subset, change, set) and trial.verdict is not :failed
+      }
+    }
+  }
+}
+
+pub spec fn Ties.are_grouped(self, one: Int, other: Int) -> Bool {
+  0 <= one < @group_of.size and 0 <= other < @group_of.size and @group_of[one] == @group_of[other]
+}
