@@ -3,7 +3,8 @@
 
 import ./group_search { GroupSearch }
 import ./groups { Groups, Need, NoSuchPosition, are_all_inside, is_outside }
-import ./search { Search, Trial, Verdict, is_full_list, is_in_order }
+import ./search { Search, Trial, Verdict, is_full_list, is_in_order, is_lone_culprit }
+import ./sweep { ceil_log2 }
 import ./ties { Ties, has_what_it_needs }
 
 pub type AnySearch = plain(Search) | grouped(GroupSearch)
@@ -28,6 +29,9 @@ pub fn AnySearch.new(size: Size, needs: [Need], kept: [Int]) -> AnySearch fails 
 
 pub fn AnySearch.is_finished(self) -> Bool {
   claim if result { @ties().is_minimal(@current(), @history()) }
+  claim every culprit in 0..@total() {
+    if result and is_lone_culprit(@history(), culprit) { @ties().is_just_for(culprit, @current()) }
+  }
 
   match self {
     :plain(search) => search.is_finished()
@@ -80,6 +84,9 @@ pub fn AnySearch.free(self) -> List<Size> {
 
 pub fn AnySearch.trials(self) -> Int {
   claim result == @history().size and result <= @total() * @total()
+  claim every culprit in 0..@total() {
+    if is_lone_culprit(@history(), culprit) { result <= 2 * ceil_log2(@total()) + 3 }
+  }
 
   match self {
     :plain(search) => search.trials

@@ -1,15 +1,17 @@
 // The search for changes that have needs, or that are kept. It drops whole groups, and it knows the
 // items only by their positions in the full list.
 
-part proofs/group_search
+part proofs/group_course, proofs/group_search
 
 import ./group_sweep {
-  GroupSweep, can_drop_from_back, has_cleared, most_group_trials, most_trials_grow,
+  GroupSweep, can_drop_from_back, has_cleared, is_closing_in, logs_grow, most_group_trials,
+  most_trials_grow, sweep_keeps_closing_in, sweep_starts_closing_in, trials_to_close_in,
 }
 import ./groups {
-  Groups, are_below, flags, members_have_what_they_need, members_of_free_groups_are_free,
+  Groups, is_shorter, is_without, members_have_what_they_need, members_of_free_groups_are_free,
 }
-import ./search { Trial, Verdict, is_full_list, is_in_order, one_more }
+import ./search { Trial, Verdict, is_full_list, is_in_order, is_lone_culprit, one_more }
+import ./sweep { ceil_log2 }
 import ./ties { has_what_it_needs }
 
 pub type GroupSearch {
@@ -38,16 +40,16 @@ pub type GroupSearch {
     if trial.verdict is :failed { @current.size <= trial.subset.size }
   }
   // Every earlier subset is ruled out, and the one that's waiting isn't.
-  claim if @sweep is some(sweep) {
-    can_drop_from_back(@groups, sweep.ahead, @left) and not remembers(@needed, sweep.chunk())
-  }
-  claim every trial in @history { is_ruled_out(trial.subset, @groups, @left, @needed) }
-  // A chunk is only skipped on the strength of a real trial.
-  claim every chunk in @needed { was_tried(chunk, @groups, @left, @history) }
-  claim cleared_groups_are_needed(@groups, @left, @sweep, @needed)
+  claim matches_history(@needed, @groups, @left, @history)
+  claim if @sweep is some(sweep) { not remembers(@needed, sweep.chunk()) }
+  claim is_sound(@sweep, @groups, @left, @needed, @history)
   claim @trials == @history.size
   claim @unresolved_trials == @history.count(trial => trial.verdict is :unresolved)
   claim @trials + most_group_trials(@sweep, @left.size) <= @groups.count * @groups.count
+  // A lone culprit takes logarithmically many trials.
+  claim every culprit in 0..@groups.group_of.size {
+    if is_lone_culprit(@history, culprit) { @trials <= 2 * ceil_log2(@groups.group_of.size) + 3 }
+  }
 
 pub fn GroupSearch.new(take groups: Groups) -> GroupSearch {
   claim identical(result.groups, old groups) and result.history.size == 0
@@ -59,22 +61,13 @@ pub fn GroupSearch.new(take groups: Groups) -> GroupSearch {
   proof full_list_has_every_position(current, groups.group_of.size)
   proof members_have_what_they_need(groups, left, current)
   sweep = GroupSweep.first(groups, left)
+  proof search_starts_on_course(groups, left)
   GroupSearch { groups, current, left, sweep }
 }
 
 pub fn GroupSearch.is_finished(self) -> Bool {
   claim if result { @groups.ties().is_minimal(@current, @history) } by {
-    prove every change in @current {
-      if @groups.ties().is_free(change, @current) {
-        any trial in @history {
-          @groups.ties().lacks_group(trial.subset, change, @current)
-            and trial.verdict is not :failed
-        }
-      }
-    } by {
-      members_of_free_groups_are_free(@groups, @left, @current, change)
-      needed_group_was_tried(@groups, @left, @current, @needed, @history, change)
-    }
+    free_groups_were_tried(self)
   }
 
   @sweep is none
@@ -101,7 +94,7 @@ pub fn GroupSearch.proposal(self) -> List<Size>? {
   claim never panics
 
   sweep = try @sweep
-  rest = without(@left, sweep.chunk(), @groups.count)
+  rest = @groups.without(sweep.chunk(), @left)
   subset = @groups.members(rest)
   proof chunk_can_go(@groups, @left, sweep, rest)
   proof unknown_chunk_is_new(@groups, @left, @needed, sweep.chunk(), rest, @current, subset)
@@ -118,48 +111,32 @@ pub fn GroupSearch.report(edit self, verdict: Verdict) {
   claim identical(@groups, old @groups)
   claim terminates
 
+  sweep = @sweep else never
   subset = @proposal() else never
-  @history = proof_only(@history + [Trial { subset, verdict }])
   @trials = one_more(@trials)
   if verdict is :unresolved { @unresolved_trials = one_more(@unresolved_trials) }
 
-  sweep = @sweep else never
+  rest = @groups.without(sweep.chunk(), @left)
+  proof chunk_can_go(@groups, @left, sweep, rest)
+  proof trial_stays_on_course(@history, @groups, @left, rest, sweep, subset, verdict)
+  @history = proof_only(@history + [Trial { subset, verdict }])
+
   chunk = Set.of(sweep.chunk())
   if verdict is :failed {
-    @left = without(@left, sweep.chunk(), @groups.count)
     @current = subset
+    @left = rest
     @needed = after_drop(@needed, chunk)
-    proof chunk_can_go(@groups, old @left, sweep, @left)
+    proof drop_keeps_memory(old self, sweep.chunk(), chunk, @left, @needed, @current)
     proof is_shorter(@left, old @left, @groups.count, sweep.chunk()[0])
-    prove is_without(@left, old @left, chunk.keys())
-    prove every trial in old @history { is_ruled_out(trial.subset, @groups, @left, @needed) } by {
-      stays_ruled_out(@groups, old @left, @left, chunk, old @needed, @needed, trial.subset)
-    }
-
-    prove every kept in @needed { was_tried(kept, @groups, @left, old @history) } by {
-      prove every was in old @needed {
-        if is_rest_of(kept, was, chunk) { was_tried(kept, @groups, @left, old @history) }
-      } by {
-        stays_tried(@groups, old @left, @left, chunk, was, kept, old @history)
-      }
-    }
-
     proof most_trials_grow(sweep, @left.size + 1, old @left.size)
   } else {
-    prove lacks_just(subset, chunk, @groups, @left)
+    proof pass_keeps_memory(old self, sweep.chunk(), chunk, rest, Trial { subset, verdict })
     @needed.push(chunk)
   }
 
-  // Move on to the next chunk whose verdict isn't known yet.
-  @sweep = sweep.next(@groups, @left, was_dropped: verdict is :failed)
-  while @sweep is some(running) and @needed.has(Set.of(running.chunk())) {
-    decreases most_group_trials(@sweep, @left.size)
-    invariant if @sweep is some(next) { can_drop_from_back(@groups, next.ahead, @left) }
-    invariant @trials + most_group_trials(@sweep, @left.size) <= @groups.count * @groups.count
-    invariant cleared_groups_are_needed(@groups, @left, @sweep, @needed)
-
-    @sweep = running.next(@groups, @left, was_dropped: false)
-  }
+  next = sweep.next(@groups, @left, was_dropped: verdict is :failed)
+  @sweep = skip_known_chunks(next, @groups, @left, @needed, @history)
+  proof course_limits_trials(@history, @groups, @left, @sweep)
 }
 
 // Returns the positions of the changes in the current set's free groups.
@@ -174,12 +151,33 @@ pub fn GroupSearch.free(self) -> List<Size> {
   @groups.members(@groups.free(@left))
 }
 
-fn without(left: [Size], chunk: [Size], count: Size) -> List<Size> {
-  proved require is_in_order(left, count), are_below(chunk, count)
-  claim is_without(result, left, chunk) and is_in_order(result, count) and result.size <= left.size
+// Moves on to the next chunk whose verdict isn't known yet.
+fn skip_known_chunks(
+  take first: GroupSweep?,
+  groups: Groups,
+  left: [Size],
+  needed: [Set<Size>],
+  history: ProofOnly<List<Trial>>,
+) -> GroupSweep? {
+  proved require is_in_order(left, groups.count), left.size <= groups.count
+  proved require matches_history(needed, groups, left, history)
+  proved require is_sound(first, groups, left, needed, history)
+  claim is_sound(result, groups, left, needed, history)
+  claim if result is some(sweep) { not remembers(needed, sweep.chunk()) }
+  claim most_group_trials(result, left.size) <= most_group_trials(old first, left.size)
+  claim terminates
 
-  is_dropped = flags(chunk, count)
-  left.filter(group => not is_dropped[group])
+  var next = first
+  while next is some(sweep) and needed.has(Set.of(sweep.chunk())) {
+    decreases most_group_trials(next, left.size)
+    invariant is_sound(next, groups, left, needed, history)
+    invariant most_group_trials(next, left.size) <= most_group_trials(old first, left.size)
+
+    proof skip_stays_on_course(history, groups, left, sweep, needed)
+    next = sweep.next(groups, left, was_dropped: false)
+  }
+
+  next
 }
 
 // A subset that has any of the dropped groups is forgotten, and the others now lack less.

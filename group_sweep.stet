@@ -8,10 +8,11 @@
 // group that stays halves it, so the chunks follow the gaps between the groups that stay. Dropping
 // a group can make another one needless, so sweeps of single groups follow until one drops nothing.
 
-part proofs/group_trials
+part proofs/group_culprit, proofs/group_trials
 
-import ./groups { Groups }
+import ./groups { Groups, is_shorter, is_without }
 import ./search { is_in_order }
+import ./sweep { ceil_log2 }
 
 pub type GroupSweep {
   // The groups that the sweep has yet to pass. No group outside this set needs one that's in it.

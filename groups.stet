@@ -117,6 +117,7 @@ pub fn Groups.free(self, set: [Size]) -> List<Size> {
 // Returns a set without the groups that have to stay, and without all that those need in it.
 pub fn Groups.not_needed_by(self, staying: [Size], set: [Size]) -> List<Size> {
   proved require are_below(staying, @count), are_below(set, @count)
+  claim never panics
   claim result.size <= set.size
   claim if is_in_order(set, @count) { is_in_order(result, @count) }
   claim every group in result { set.has(group) and not staying.has(group) }
@@ -124,9 +125,7 @@ pub fn Groups.not_needed_by(self, staying: [Size], set: [Size]) -> List<Size> {
 
   // Whatever is left out has to stay, or is needed by something else that's left out.
   claim every group in set {
-    result.has(group) or staying.has(group) or any link in @links {
-      link.to == group and set.has(link.from) and not result.has(link.from)
-    }
+    result.has(group) or staying.has(group) or @is_needed(group, set, result)
   }
 
   is_in_set = flags(set, @count)
@@ -150,8 +149,16 @@ pub fn Groups.not_needed_by(self, staying: [Size], set: [Size]) -> List<Size> {
   set.filter(group => not is_held[group])
 }
 
+pub fn Groups.without(self, dropped: [Size], set: [Size]) -> List<Size> {
+  proved require is_in_order(set, @count), are_below(dropped, @count)
+  claim is_without(result, set, dropped) and is_in_order(result, @count) and result.size <= set.size
+
+  is_dropped = flags(dropped, @count)
+  set.filter(group => not is_dropped[group])
+}
+
 // Returns a flag for each group, which says whether it's in the set.
-pub fn flags(set: [Size], count: Size) -> List<Bool> {
+fn flags(set: [Size], count: Size) -> List<Bool> {
   proved require are_below(set, count)
   claim result.size == count and every group in 0..count { result[group] == set.has(group) }
 
@@ -228,4 +235,17 @@ pub spec fn Groups.first_member(self, group: Size) -> Int {
   claim 0 <= result < @group_of.size and @group_of[result] == group
 
   @group_of.find(group) else 0
+}
+
+// The later set is the earlier one without this chunk.
+pub spec fn is_without(later: [Size], earlier: [Size], chunk: [Size]) -> Bool {
+  (every group in later { earlier.has(group) and not chunk.has(group) })
+    and every group in earlier { later.has(group) or chunk.has(group) }
+}
+
+// A group in the set, and outside this part of it, needs the given one.
+pub spec fn Groups.is_needed(self, group: Size, set: [Size], part: [Size]) -> Bool {
+  any link in @links {
+    link.to == group and set.has(link.from) and not part.has(link.from)
+  }
 }

@@ -123,7 +123,15 @@ pub fn minimise_with_needs<T: Copy, E>(
   claim before ask(_, positions, _) { ask(positions: positions) never called }
   claim ask.calls.size <= items.size * items.size
 
-  // The result is such a subset too, and can't do without any one of its free groups.
+  // A lone culprit takes logarithmically many.
+  claim every culprit in 0..items.size {
+    if succeeds and was_only_culprit_blamed(culprit) {
+      ask.calls.size <= 2 * ceil_log2(items.size) + 3
+    }
+  }
+
+  // The result is such a subset too, and can't do without any one of its free groups. A lone
+  // culprit is all that's left, apart from what's kept or needed.
   claim if succeeds {
     any AnySearch.new(_, _, _) returned start {
       any left: List<Size> {
@@ -132,6 +140,9 @@ pub fn minimise_with_needs<T: Copy, E>(
           and has_what_it_needs(left, needs, kept)
           and start.ties().are_for(needs, kept)
           and were_groups_judged_minimal(left, start.ties())
+          and every culprit in 0..items.size {
+            if was_only_culprit_blamed(culprit) { start.ties().is_just_for(culprit, left) }
+          }
       }
     }
   }
@@ -157,6 +168,13 @@ pub fn minimise_with_needs<T: Copy, E>(
 
   prove narrowing.is_finished()
   prove were_groups_judged_minimal(narrowing.current(), first_ties)
+  prove every culprit in 0..items.size {
+    if was_only_culprit_blamed(culprit) {
+      is_lone_culprit(narrowing.history(), culprit)
+        and first_ties.is_just_for(culprit, narrowing.current())
+    }
+  }
+
   prove has_what_it_needs(narrowing.current(), needs, kept)
   left = pick(items, narrowing.current())
   prove is_picked(left, items, narrowing.current())
@@ -271,7 +289,11 @@ pub fn Minimiser.is_finished(self) -> Bool {
     every at in 0..positions.size { did_not_fail(@history(), positions.without(at)) }
   }
 
-  // A lone culprit is all that's left.
+  // A lone culprit is all that's left, apart from what's kept or needed.
+  claim every culprit in 0..@items.size {
+    if result and is_lone_culprit(@history(), culprit) { @ties().is_just_for(culprit, positions) }
+  }
+
   claim every culprit in 0..@items.size {
     if result and @is_plain() and is_lone_culprit(@history(), culprit) { positions == [culprit] }
   }
@@ -291,6 +313,10 @@ pub fn Minimiser.progress(self) -> Progress {
   claim result.trials <= @items.size * @items.size
 
   // A lone culprit takes logarithmically many.
+  claim every culprit in 0..@items.size {
+    if is_lone_culprit(@history(), culprit) { result.trials <= 2 * ceil_log2(@items.size) + 3 }
+  }
+
   claim every culprit in 0..@items.size {
     if @is_plain() and is_lone_culprit(@history(), culprit) {
       result.trials <= 2 * ceil_log2(@items.size) + 1

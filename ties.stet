@@ -46,6 +46,14 @@ pub spec fn Ties.is_minimal(self, set: [Int], history: [Trial]) -> Bool {
   }
 }
 
+// The set has the culprit, and no free group but the culprit's. So each of its other groups is
+// kept, or is needed by another.
+pub spec fn Ties.is_just_for(self, culprit: Int, set: [Int]) -> Bool {
+  set.has(culprit) and every change in set {
+    if @is_free(change, set) { @are_grouped(change, culprit) }
+  }
+}
+
 pub spec fn Ties.are_grouped(self, one: Int, other: Int) -> Bool {
   0 <= one < @group_of.size and 0 <= other < @group_of.size and @group_of[one] == @group_of[other]
 }

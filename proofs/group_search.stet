@@ -2,6 +2,34 @@
 
 part of group_search
 
+// Every earlier subset is ruled out, and a chunk is only remembered on the strength of a real
+// trial.
+spec fn matches_history(
+  needed: [Set<Size>],
+  groups: Groups,
+  left: [Size],
+  history: [Trial],
+) -> Bool {
+  opaque
+
+  (every trial in history { is_ruled_out(trial.subset, groups, left, needed) })
+    and every chunk in needed { was_tried(chunk, groups, left, history) }
+}
+
+// The sweep only offers groups that can go, has left out no free one, and is closing in on any lone
+// culprit.
+spec fn is_sound(
+  next: GroupSweep?,
+  groups: Groups,
+  left: [Size],
+  needed: [Set<Size>],
+  history: [Trial],
+) -> Bool {
+  (if next is some(sweep) { can_drop_from_back(groups, sweep.ahead, left) })
+    and cleared_groups_are_needed(groups, left, next, needed)
+    and is_on_course(history, groups, left, next)
+}
+
 spec fn remembers(needed: [Set<Size>], chunk: [Size]) -> Bool {
   any known in needed { is_same_set(known, chunk) }
 }
@@ -45,12 +73,6 @@ spec fn cleared_groups_are_needed(
   }
 }
 
-// The later set is the earlier one without this chunk.
-spec fn is_without(later: [Size], earlier: [Size], chunk: [Size]) -> Bool {
-  (every group in later { earlier.has(group) and not chunk.has(group) })
-    and every group in earlier { later.has(group) or chunk.has(group) }
-}
-
 // What's ahead of the chunk can still be dropped once the chunk has gone, and nothing that's left
 // needs the chunk, since a group's needs come before it.
 proof fn chunk_can_go(groups: Groups, left: [Size], sweep: GroupSweep, later: [Size]) {
@@ -68,25 +90,6 @@ proof fn chunk_can_go(groups: Groups, left: [Size], sweep: GroupSweep, later: [S
 
   prove every group in chunk { sweep.ahead.has(group) and group >= chunk[0] }
   prove every group in rest { sweep.ahead.has(group) and group < chunk[0] }
-}
-
-// A list without one of its items is shorter.
-proof fn is_shorter(later: [Size], earlier: [Size], limit: Int, missing: Size) {
-  decreases earlier.size
-  require is_in_order(later, limit), is_in_order(earlier, limit)
-  require every item in later { earlier.has(item) }
-  claim later.size <= earlier.size
-  claim if earlier.has(missing) and not later.has(missing) { later.size < earlier.size }
-
-  if later.size == 0 { return }
-  prove earlier.has(later[later.size - 1])
-  is_shared = later[later.size - 1] == earlier[earlier.size - 1]
-  is_shorter(
-    if is_shared { later[..later.size - 1] } else { later },
-    earlier[..earlier.size - 1],
-    limit,
-    missing,
-  )
 }
 
 // Dropping a chunk that isn't remembered gives a smaller subset, which isn't ruled out.
@@ -135,6 +138,69 @@ spec fn is_rest_of(chunk: Set<Size>, was: Set<Size>, dropped: Set<Size>) -> Bool
   (every group in dropped { was.has(group) })
     and (every group in chunk { was.has(group) and not dropped.has(group) })
     and every group in was { chunk.has(group) or dropped.has(group) }
+}
+
+proof fn pass_keeps_memory(
+  before: GroupSearch,
+  listed: [Size],
+  chunk: Set<Size>,
+  rest: [Size],
+  trial: Trial,
+) {
+  spec groups = before.groups
+  spec left = before.left
+  spec needed = before.needed
+  spec history = before.history
+
+  require is_same_set(chunk, listed), every group in listed { left.has(group) }
+  require is_without(rest, left, listed),
+    groups.are_members(trial.subset, rest),
+    trial.verdict is not :failed
+
+  claim matches_history(needed + [chunk], groups, left, history + [trial])
+  claim remembers(needed + [chunk], listed)
+
+  prove lacks_just(trial.subset, chunk, groups, left)
+  prove (needed + [chunk])[needed.size] == chunk
+  prove every earlier in history { is_ruled_out(earlier.subset, groups, left, needed + [chunk]) }
+  prove every known in needed { was_tried(known, groups, left, history + [trial]) }
+  prove was_tried(chunk, groups, left, history + [trial])
+}
+
+proof fn drop_keeps_memory(
+  before: GroupSearch,
+  listed: [Size],
+  dropped: Set<Size>,
+  later: [Size],
+  needed: [Set<Size>],
+  subset: [Size],
+) {
+  spec groups = before.groups
+  spec left = before.left
+  spec earlier = before.needed
+  spec history = before.history
+
+  require is_same_set(dropped, listed), listed.size >= 1, every group in listed { left.has(group) }
+  require is_in_order(left, groups.count),
+    is_without(later, left, listed),
+    groups.are_members(subset, later)
+  require follows(needed, earlier, dropped)
+
+  claim matches_history(needed, groups, later, history + [Trial { subset, verdict: :failed }])
+
+  prove dropped.has(listed[0])
+  prove is_without(later, left, dropped.keys())
+  prove every trial in history { is_ruled_out(trial.subset, groups, later, needed) } by {
+    stays_ruled_out(groups, left, later, dropped, earlier, needed, trial.subset)
+  }
+
+  prove every chunk in needed { was_tried(chunk, groups, later, history) } by {
+    prove every was in earlier {
+      if is_rest_of(chunk, was, dropped) { was_tried(chunk, groups, later, history) }
+    } by {
+      stays_tried(groups, left, later, dropped, was, chunk, history)
+    }
+  }
 }
 
 // A chunk that's shortened stands for the same subset.
@@ -230,5 +296,24 @@ proof fn needed_group_was_tried(
   require every chunk in needed { was_tried(chunk, groups, left, history) }
   claim any trial in history {
     groups.ties().lacks_group(trial.subset, change, current) and trial.verdict is not :failed
+  }
+}
+
+proof fn free_groups_were_tried(search: GroupSearch) {
+  require search.sweep is none
+  claim search.groups.ties().is_minimal(search.current, search.history)
+
+  prove every change in search.current {
+    if search.groups.ties().is_free(change, search.current) {
+      any trial in search.history {
+        search.groups.ties().lacks_group(trial.subset, change, search.current)
+          and trial.verdict is not :failed
+      }
+    }
+  } by {
+    members_of_free_groups_are_free(search.groups, search.left, search.current, change)
+    needed_group_was_tried(
+      search.groups, search.left, search.current, search.needed, search.history, change,
+    )
   }
 }
