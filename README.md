@@ -4,7 +4,7 @@ Somewhere in a long list of changes are the few that cause a failure. This packa
 Add it to a project with `stet add PATH/TO/THIS/FOLDER local/minimiser`. Then give it a list that you've seen fail, and a function that tries a subset:
 
 ```stet
-import local/minimiser { Minimiser, Verdict, minimise }
+import local/minimiser { Minimiser, NoSuchPosition, Verdict, minimise, minimise_with_needs }
 
 // Stands in for applying these edits, building, and running a test.
 fn try_edits(edits: [Text]) -> Verdict {
@@ -41,34 +41,70 @@ fn narrow_down(take edits: List<Text>, max_trials: Int) -> List<Text> {
 | Call | What it does |
 |-|-|
 | `Minimiser.new(items)` | Starts a search. It trusts that the full list fails, and never proposes it. |
+| `Minimiser.with_needs(items, needs, kept)` | Starts one that knows which changes need which. See below. |
 | `proposal()` | Returns the subset to try, or none at the end. It stays the same until you report. |
 | `report(verdict)` | Takes the verdict on that subset, and moves on. Call it once for each proposal, since a second call counts as the verdict on the next one. It panics if the search has finished. |
 | `current()` | Returns the smallest set that has failed so far. |
+| `free()` | Returns the changes in the current set's free groups. With no needs and nothing kept, that's all of them. |
 | `is_finished()` | Says whether the search has ended. |
 | `progress()` | Returns `total`, `remaining`, `trials` and `unresolved`, and prints as one line. |
-| `proposal_positions()`, `current_positions()` | Return the same subsets as indexes into `items`, for items that can't be copied or are too large to. |
+| `proposal_positions()`, `current_positions()`, `free_positions()` | Return the same subsets as indexes into `items`, for items that can't be copied or are too large to. |
 
 demo/main.stet is a whole program, which finds the 3 records in 1,000 that crash an importer, in 53 trials.
 
+## Saying which changes need which
+If you know that one change doesn't build without another, or that a header has to stay, say so, and no trial is spent on a subset that can't work. `minimise_with_needs` and `Minimiser.with_needs` take two more lists, and you can leave out either:
+- `needs` has pairs of positions, counted from 0, where the first change needs the second. Either may come first in the list, and needs may form circles. A repeated need, or a change that needs itself, makes no difference.
+- `kept` has the positions of changes that must be in every subset.
+
+```stet
+fn explain_failure() {
+  changes: List<Text> = ["fix typo", "add cache", "rename", "use cache", "reuse keys", "tidy"]
+
+  // "use cache" needs "add cache", and "fix typo" has to stay.
+  left = minimise_with_needs(changes, try_edits, needs: [(3, 1)], kept: [0])
+  Console.print(left.join(", "))  // Prints "fix typo, add cache, use cache, reuse keys"
+
+  // A search that you drive can also say which of those to look at.
+  var search = Minimiser.with_needs(changes, needs: [(3, 1)], kept: [0])
+  while search.proposal() is some(subset) { search.report(try_edits(subset)) }
+  Console.print(search.free().join(", "))  // Prints "use cache, reuse keys"
+
+  // A position outside the list is refused before any trial.
+  _ = Minimiser.with_needs(changes, kept: [6]) catch NoSuchPosition { position, .. } {
+    Console.print("there's no change {position}")  // Prints "there's no change 6"
+  }
+}
+```
+
+Every proposal, and the current set, has the kept changes and everything that its changes need, in the original order. Changes that need each other, directly or through others, form a *group*, and any other change is a group by itself. A group is *free* in a set if none of its changes is kept, and no other change in that set needs one of them. The search ends once it has tried dropping each single free group of the current set, with no failure. The rest of the result is only there because it's kept or needed, so look at `free()` first. Progress still counts changes, and not groups.
+
+- **Trials.** A lone culprit among n changes takes at most 2⌈log₂ n⌉ + 3, whatever the needs and the list's order. The result is that change, the kept ones and all that those need. No search takes more than n².
+- **Time.** Each trial goes through the changes and the needs. With one culprit and a quick judge, 100,000 changes and 200,000 needs take about a tenth of a second.
+- **Memory.** It grows with the changes and the needs, and not with the trials. On top of a plain search's, allow about 60 bytes for each change and 16 for each need, and 250 for each free group of the result. A whole program with a million changes and two million needs peaked at 130 MB.
+- **Give all the needs that you know.** This search splits the list in other places than the plain one does. So changes that only work together, and that it hasn't been told about, may be left in a result where the plain search happened to drop them.
+
 ## What to expect
-It tries dropping halves, then quarters, and so on down to single items, from the back of the list to the front. A lone culprit among n items takes at most 2⌈log₂ n⌉ + 1 trials, if every subset can be judged. That's 41 for a million. The worst case is quadratic. Each trial copies its subset, and the search's own memory grows only with n, since it remembers verdicts as ranges and not as subsets.
+With no needs and nothing kept, it tries dropping halves, then quarters, and so on down to single items, from the back of the list to the front. A lone culprit among n items takes at most 2⌈log₂ n⌉ + 1 trials, if every subset can be judged. That's 41 for a million. The worst case is quadratic. Each trial copies its subset, and the search's own memory grows only with n, since it remembers verdicts as ranges and not as subsets.
 
-If changes build on each other, list them oldest first, which is the opposite of `git log`. Take 1,000 edits that alternate between two files, where each only applies on top of its file's earlier ones. Narrowing them down to one file's 500 takes about 2,500 trials in that order, and about 376,000 in the other.
+If changes build on each other, give their needs, or else list them oldest first, which is the opposite of `git log`. Take 1,000 edits that alternate between two files, where each only applies on top of its file's earlier ones. Narrowing them down to one file's 500 takes about 2,500 trials in that order, and about 376,000 in the other. With their needs, it takes at most 23 in either.
 
-Dropping any one item of the result gave a pass, or couldn't be judged. A smaller failing set may still exist, such as one without two items that can only go together. Verdicts should be repeatable, since no subset is tried again.
+Dropping any one free group of the result gave a pass, or couldn't be judged. A smaller failing set may still exist, such as one without two items that can only go together. Verdicts should be repeatable, since no subset is tried again.
 
 Getting the whole list back doesn't show that every item is to blame. That also happens if no subset could be judged, or if the failure never showed at all. So try the full list with your judge first, and have the judge `fail` if its own tools break, instead of answering `:unresolved`.
 
 ## What's proved
-For a `Minimiser`, whatever verdicts it's given:
+For a `Minimiser`, whatever its needs, and whatever verdicts it's given:
 - Each proposal, and the current set, is made of the list's items in their original order, with no position repeated.
+- Each proposal, and the current set, has the kept changes and everything that its changes need.
 - Each proposal is the current set without one or more of its items, so it's never the full list.
 - The current set is always the full list or a subset that was reported to fail, and nothing smaller has been reported to fail.
-- When it has finished, dropping each single item of the current set has been proposed, and was reported to pass or to be unresolved.
+- When it has finished, dropping each single free group of the current set has been proposed, and was reported to pass or to be unresolved. `free()` has just the changes in those groups. Finding the groups is only tested, but with no needs and nothing kept, this is proved of each single item.
 - No set of positions is proposed again after its verdict.
 - A list of n items takes at most n² trials.
-- If a subset is reported to fail just when it has one particular item, the search takes at most 2⌈log₂ n⌉ + 1 trials, and ends with that item alone.
-- `report` never loops forever, and no call panics, unless you report after the end.
+- If a subset is reported to fail just when it has one particular item, the search takes at most 2⌈log₂ n⌉ + 3 trials. It ends with that item, and with no free group but that item's. With no needs and nothing kept, it takes at most 2⌈log₂ n⌉ + 1, and ends with that item alone.
+- `with_needs` fails just when a position is outside the list, and names such a position.
+- `report` never loops forever. `Minimiser.new` never panics, and nor does any call on a search that has started, unless you report after the end.
 - In `progress()`, `total` and `remaining` are the sizes of the list and of the current set, `trials` counts the verdicts, and `unresolved` counts those that were `:unresolved`.
 
 For `minimise`, whatever its judge answers:
@@ -83,17 +119,27 @@ For `minimise`, with any repeatable judge that only looks at the subset:
 - If the full list fails, so does the result.
 - The result doesn't fail without any one of its items.
 
+For `minimise_with_needs`, whatever its judge answers:
+- The result, and each subset that the judge is shown, is made of the list's items in their original order, and has the kept changes and everything that its changes need.
+- The result is the full list or a subset that the judge said fails. The judge has been asked about the result without each single free group, and said that none of those fail. Finding the groups is only tested.
+- The judge is never asked about the same set of positions twice. It's called at most n² times, and the call ends if the judge's calls do.
+- If the judge fails a subset just when it has one particular item, the result has that item and no free group but that item's, after at most 2⌈log₂ n⌉ + 3 calls.
+- It fails just when the judge does or a position is outside the list, and in that last case the judge is never called.
+- Once the groups have been found, it panics only if the judge does.
+
 ### Where the proofs stop
-- The search only handles positions, so its proofs hold for any type of item. The step from positions to items is proved for Int and, apart from `minimise`, for Text. `minimise`'s own loop, and that nothing panics, are proved for Int.
+- The groups are found by Stet's `graph` library, before any trial. It panics on more than 2^30 changes or needs, and isn't proved never to panic otherwise. That every group has a change, and comes after all those that it needs, is checked on every call. That a group only has changes that need each other is tested against a slow model.
+- The search only handles positions, so its proofs hold for any type of item. The step from positions to items is proved for Int and, apart from a whole search and `free()`, for Text. A whole search's own loop, and that nothing panics, are proved for Int.
 - Equal items count as different changes, so a list with duplicates can be shown subsets that look alike. If those trials are costly, have your judge remember its answers. If the list has copies of a lone culprit, the limit on its trials is tested but not proved.
-- The claims about what a judge is asked assume that it doesn't call `minimise` itself. One that does is only tested.
+- The claims about what a judge is asked assume that it doesn't run a whole search itself. One that calls `minimise` is only tested.
 - Nothing checks that the full list fails, that your verdicts are repeatable, or that you tried the subset that you report on.
 - The limits count trials. Nothing is proved about time or memory.
 - The count of trials would panic at 2^63. No search gets there, but the package can't be called from code that says `must not panic`. `must only panic explicitly` works.
 
-`stet prove` notes that it hasn't proved the steps inside `minimise`, "since this program doesn't build their code". That's about the demo, which doesn't call it. They're proved through proved.stet, in the same run.
+`stet prove` notes that it hasn't proved the steps inside `minimise` and `minimise_with_needs`, "since this program doesn't build their code". That's about the demo, which doesn't call them. They're proved through proved.stet, in the same run.
 
 ### What's only tested or checked
 - The progress line's wording, that an unresolved trial steers the search as a pass does, that the search remembers at most 3n ranges, and the trial counts for several culprits or for changes that build on each other are only tested.
-- test/readme.sh adds the package to a new project, and runs this page's examples there. test/importer.sh proves, builds and runs a program that has other item types and judges, and a list of a million items. `stet test --scripts` runs both.
+- With needs, these are only tested: that a list with no free group is finished from the start, that repeated needs make no difference, that memory stays linear, and which position a whole search names when it refuses one.
+- test/readme.sh adds the package to a new project, and runs this page's examples there. test/importer.sh proves, builds and runs a program that has other item types and judges, a list of a million items, and one of 100,000 with 200,000 needs, which it times. `stet test --scripts` runs both.
 - The rule against reporting after the end is checked on every call.

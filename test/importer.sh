@@ -13,7 +13,7 @@ cd "$work/importer"
 stet add "$package" local/minimiser
 
 cat >src/main.stet <<'END'
-import local/minimiser { Minimiser, Progress, Verdict, minimise }
+import local/minimiser { Minimiser, Need, NoSuchPosition, Progress, Verdict, minimise, minimise_with_needs }
 
 data Patch { file: Text, weight: F64 }
 unique type Fixture { is_broken: Bool }
@@ -63,6 +63,36 @@ fn narrow_a_million(culprit: Int) -> (List<Int>, Progress) {
   (search.current(), search.progress())
 }
 
+// The caller can tell a position that's refused from its judge's own failure.
+fn narrow_tied_patches(need: Need, max_trials: Int) -> Text {
+  patches = List.filled_by(4, at => Patch { file: "f{at}", weight: F64(at) })
+  var trials = 0
+  left = minimise_with_needs(patches, subset => {
+    if trials == max_trials { fail OutOfTime {} }
+    trials += 1
+    fails_if(subset.any(patch => patch.weight == 2.0))
+  }, needs: [need]) catch problem {
+    return match problem {
+      NoSuchPosition(refusal) => "{refusal}"
+      OutOfTime(_) => "out of time"
+    }
+  }
+
+  left.map(patch => patch.file).join(" ")
+}
+
+// Each change needs the next two in one direction, as far as there are any.
+fn narrow_a_chain(direction: Int, culprit: Int) -> Text {
+  started = Clock.monotonic()
+  changes = List<Int>.filled_by(100_000, change => change)
+  needs = changes.flat_map(at => [(at, at + direction), (at, at + 2 * direction)])
+  var search = Minimiser.with_needs(changes, needs.filter(need => 0 <= need.1 < changes.size))
+  while search.proposal() is some(subset) { search.report(fails_if(subset.has(culprit))) }
+  free = search.free()
+  if Clock.monotonic() - started >= 10s { return "too slow" }
+  "{free}: {search.progress()}"
+}
+
 fn main() {
   Console.print(narrow_patches(100))
   Console.print(narrow_patches(1))
@@ -70,6 +100,11 @@ fn main() {
   Console.print("{narrow_fixtures()}")
   (left, progress) = narrow_a_million(999_999)
   Console.print("{left}: {progress}")
+  Console.print(narrow_tied_patches((2, 3), 100))
+  Console.print(narrow_tied_patches((2, 3), 1))
+  Console.print(narrow_tied_patches((2, 4), 100))
+  Console.print(narrow_a_chain(-1, 61_803))
+  Console.print(narrow_a_chain(1, 3))
 }
 END
 
@@ -79,6 +114,11 @@ out of time
 then crash
 [4]
 [999999]: 1 of 1000000 left after 41 trials
+f2 f3
+out of time
+there's no position 4 in a list of size 4
+[61803]: 61804 of 100000 left after 17 trials
+[3]: 99997 of 100000 left after 17 trials
 END
 
 # The package's claims have to be provable without proofs/found, which `stet add` leaves behind.

@@ -14,9 +14,10 @@ from_readme() {
 }
 
 name=$(from_readme '`stet add PATH/TO/THIS/FOLDER \([^`]*\)`')
-printed=$(from_readme 'Console\.print(.*)  // \(.*\)')
+printed=$(from_readme 'Console\.print(minimise(.*)  // \(.*\)')
 logged=$(from_readme 'Log\.line(.*)  // Such as "\(.*\)"')
 edits=$(from_readme 'edits: List<Text> = \(\[.*\]\)')
+explained=$(from_readme 'Console\.print(.*)  // Prints \(".*"\)' | paste -sd,)
 
 stet new "$work/reader" tool empty
 cd "$work/reader"
@@ -42,6 +43,12 @@ test "the second example logs what its comment says, and can stop early" with Lo
 
 test "the second example finishes with the first one's answer" with Log = FakeLog.new() {
   expect narrow_down($edits, 100).join(", ") == "$printed"
+}
+
+test "the example with needs prints what its comments say" {
+  var stdout = FakeStdout.new()
+  with Console = edit stdout { explain_failure() }
+  expect stdout.out.utf8_lossy().lines() == [$explained]
 }
 END
 
