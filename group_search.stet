@@ -4,8 +4,8 @@
 part proofs/group_course, proofs/group_search
 
 import ./group_sweep {
-  GroupSweep, can_drop_from_back, has_cleared, is_closing_in, logs_grow, most_group_trials,
-  most_trials_grow, sweep_keeps_closing_in, sweep_starts_closing_in, trials_to_close_in,
+  GroupSweep, can_drop_from_back, has_cleared, is_closing_in, most_group_trials, most_trials_grow,
+  sweep_keeps_closing_in, sweep_starts_closing_in, trials_to_close_in,
 }
 import ./groups {
   Groups, is_shorter, is_without, members_have_what_they_need, members_of_free_groups_are_free,
@@ -56,10 +56,7 @@ pub fn GroupSearch.new(take groups: Groups) -> GroupSearch {
   claim is_full_list(result.current, result.total())
 
   left = List<Size>.filled_by(groups.count, group => group)
-  prove every group in 0..groups.count { left[group] == group and left.has(group) }
   current = groups.members(left)
-  proof full_list_has_every_position(current, groups.group_of.size)
-  proof members_have_what_they_need(groups, left, current)
   sweep = GroupSweep.first(groups, left)
   proof search_starts_on_course(groups, left)
   GroupSearch { groups, current, left, sweep }

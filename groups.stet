@@ -133,14 +133,10 @@ pub fn Groups.not_needed_by(self, staying: [Size], set: [Size]) -> List<Size> {
   for at, link in @links {
     invariant is_held.size == @count
     invariant every group in staying { is_held[group] }
+
+    // A group is settled before its own links are reached, since only later groups can need it.
     invariant every done in @links[..at] {
       if set.has(done.from) and is_held[done.from] { is_held[done.to] }
-    }
-
-    invariant every group in 0..@count {
-      not is_held[group] or staying.has(group) or any cause in @links {
-        cause.to == group and set.has(cause.from) and is_held[cause.from]
-      }
     }
 
     if is_in_set[link.from] and is_held[link.from] { is_held[link.to] = true }

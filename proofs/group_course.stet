@@ -33,6 +33,7 @@ proof fn search_starts_on_course(groups: Groups, left: [Size]) {
     every group in 0..groups.count { left.has(group) }
   claim is_on_course([], groups, left, GroupSweep.first(groups, left))
 
+  // With no trials yet, any group could be the culprit's.
   prove every group in groups.group_of {
     is_on_course_to(group, 0, groups, left, GroupSweep.first(groups, left))
   } by {
@@ -77,9 +78,7 @@ proof fn trial_stays_on_course(
       )
     }
   } by {
-    prove is_lone_culprit(history, culprit) and (verdict is :failed) == subset.has(culprit)
     prove is_on_course_to(groups.group_of[culprit], history.size, groups, left, sweep)
-    prove (verdict is :failed) == not sweep.chunk().has(groups.group_of[culprit])
     sweep_keeps_closing_in(groups, left, later, sweep, groups.group_of[culprit])
   }
 }
@@ -110,7 +109,6 @@ proof fn skip_stays_on_course(
       )
     }
   } by {
-    prove is_on_course_to(groups.group_of[culprit], history.size, groups, left, sweep)
     prove sweep.chunk().has(groups.group_of[culprit])
     sweep_keeps_closing_in(groups, left, left, sweep, groups.group_of[culprit])
   }
@@ -121,6 +119,4 @@ proof fn course_limits_trials(history: [Trial], groups: Groups, left: [Size], sw
   claim every culprit in 0..groups.group_of.size {
     if is_lone_culprit(history, culprit) { history.size <= 2 * ceil_log2(groups.group_of.size) + 3 }
   }
-
-  logs_grow(groups.count, groups.group_of.size)
 }

@@ -70,12 +70,6 @@ pub proof fn sweep_starts_closing_in(groups: Groups, left: [Size], culprit: Size
   claim is_closing_in(groups, left, GroupSweep.first(groups, left), culprit)
   claim trials_to_close_in(GroupSweep.first(groups, left), culprit, groups.count)
     <= 2 * ceil_log2(groups.count) + 3
-
-  size = groups.not_needed_by(groups.kept, left).size
-  logs_grow(size, groups.count)
-  prove doublings_to_drop(size, (size + 1) / 2) <= 2 by {
-    unfold doublings_to_drop(size, (size + 1) / 2) 3
-  }
 }
 
 // A chunk is dropped just when it doesn't have the culprit. Either way, the end gets closer.
@@ -118,11 +112,10 @@ proof fn repeat_has_one_chunk(groups: Groups, left: [Size], sweep: GroupSweep, c
   require sweep.is_repeat, is_closing_in(groups, left, some(sweep), culprit)
   claim sweep.chunk().has(culprit) and sweep.next(groups, left, was_dropped: false) is none
 
+  // The chunk is the culprit. If anything were left after it, that would be the culprit too.
   last_is_culprit(groups, left, sweep.ahead, culprit)
-  prove sweep.chunk() == [culprit]
   rest = groups.not_needed_by(sweep.chunk(), sweep.ahead)
   if rest.size > 0 { last_is_culprit(groups, left, rest, culprit) }
-  prove rest.size == 0
 }
 
 // Nothing needs the last group that's ahead.
@@ -152,11 +145,7 @@ proof fn drop_closes_in(
   claim trials_to_close_in(sweep.next(groups, later, was_dropped: true), culprit, groups.count)
     < trials_to_close_in(some(sweep), culprit, groups.count)
 
-  prove every group in sweep.ahead { remaining.has(group) or sweep.chunk().has(group) }
   prove has_only_passed_needed(groups, later, remaining, culprit)
-  prove remaining.has(culprit) == sweep.ahead.has(culprit)
-  logs_grow(remaining.size, sweep.stride)
-  logs_grow(sweep.suspects - sweep.chunk().size, sweep.chunk().size)
 }
 
 proof fn pass_closes_in(groups: Groups, left: [Size], sweep: GroupSweep, culprit: Size) {
@@ -186,11 +175,4 @@ proof fn doublings_are_few(size: Int, stride: Int, count: Int) {
   if size > 0 {
     doublings_are_few(size - stride, 2 * stride, (count + 1) / 2)
   }
-}
-
-pub proof fn logs_grow(low: Int, high: Int) {
-  decreases max(high, 0)
-  claim if low <= high { ceil_log2(low) <= ceil_log2(high) }
-
-  if 1 < low <= high { logs_grow((low + 1) / 2, (high + 1) / 2) }
 }

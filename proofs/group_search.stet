@@ -81,15 +81,6 @@ proof fn chunk_can_go(groups: Groups, left: [Size], sweep: GroupSweep, later: [S
   claim groups.is_complete(later)
   claim can_drop_from_back(groups, sweep.ahead[..sweep.ahead.size - sweep.chunk().size], later)
   claim every group in sweep.chunk() { left.has(group) }
-
-  chunk = sweep.chunk()
-  rest = sweep.ahead[..sweep.ahead.size - chunk.size]
-  prove every group in sweep.ahead {
-    if group >= chunk[0] { chunk.has(group) } else { rest.has(group) }
-  }
-
-  prove every group in chunk { sweep.ahead.has(group) and group >= chunk[0] }
-  prove every group in rest { sweep.ahead.has(group) and group < chunk[0] }
 }
 
 // Dropping a chunk that isn't remembered gives a smaller subset, which isn't ruled out.
@@ -161,10 +152,6 @@ proof fn pass_keeps_memory(
   claim remembers(needed + [chunk], listed)
 
   prove lacks_just(trial.subset, chunk, groups, left)
-  prove (needed + [chunk])[needed.size] == chunk
-  prove every earlier in history { is_ruled_out(earlier.subset, groups, left, needed + [chunk]) }
-  prove every known in needed { was_tried(known, groups, left, history + [trial]) }
-  prove was_tried(chunk, groups, left, history + [trial])
 }
 
 proof fn drop_keeps_memory(
@@ -237,7 +224,6 @@ proof fn stays_ruled_out(
     groups.group_of[groups.first_member(group)] == group and not later.has(group)
   }
 
-  prove left.has(dropped.keys()[0])
   prove every was in earlier {
     if lacks_just(subset, was, groups, left) { is_ruled_out(subset, groups, later, needed) }
   } by {
@@ -270,17 +256,6 @@ proof fn stays_tried(
   } by {
     shortening_keeps_subset(groups, left, later, dropped, was, chunk, trial.subset)
   }
-}
-
-proof fn full_list_has_every_position(positions: [Size], total: Int) {
-  decreases max(total, 0)
-  require total >= 0, is_in_order(positions, total), every at in 0..total { positions.has(at) }
-  claim is_full_list(positions, total)
-
-  if total == 0 { return }
-  prove positions.has(total - 1)
-  prove positions[positions.size - 1] == total - 1
-  full_list_has_every_position(positions[..positions.size - 1], total - 1)
 }
 
 proof fn needed_group_was_tried(

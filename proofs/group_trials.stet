@@ -41,7 +41,4 @@ proof fn sums_make_a_square(size: Int) {
 pub proof fn most_trials_grow(sweep: GroupSweep, low: Int, high: Int) {
   require low <= high
   claim most_group_trials(some(sweep), low) <= most_group_trials(some(sweep), high)
-
-  sums_grow(low, high)
-  sums_grow(low - 1, high - 1)
 }

@@ -26,7 +26,6 @@ pub proof fn is_shorter(later: [Size], earlier: [Size], limit: Int, missing: Siz
   claim if earlier.has(missing) and not later.has(missing) { later.size < earlier.size }
 
   if later.size == 0 { return }
-  prove earlier.has(later[later.size - 1])
   is_shared = later[later.size - 1] == earlier[earlier.size - 1]
   is_shorter(
     if is_shared { later[..later.size - 1] } else { later },
