@@ -40,9 +40,7 @@ pub type Groups {
   claim are_below(@group_of, @count) and are_below(@kept, @count)
   claim every group in 0..@count { @group_of.has(group) }
   claim @stands_for(@given_needs, @given_kept)
-  claim every j in 0..@links.size {
-    @links[j].from < @count and every i in 0..j { @links[i].from >= @links[j].from }
-  }
+  claim are_latest_first(@links, @count)
 
 pub fn Groups.find(size: Size, needs: [Need], kept: [Int]) -> Groups fails NoSuchPosition {
   claim succeeds == are_all_inside(needs, kept, size)
@@ -51,40 +49,69 @@ pub fn Groups.find(size: Size, needs: [Need], kept: [Int]) -> Groups fails NoSuc
     result.group_of.size == size and result.ties().needs == needs and result.ties().kept == kept
   }
 
+  check_positions(needs, kept, size)
+  (count, group_of) = number_groups(size, needs)
+  Groups {
+    count,
+    links: links_between(group_of, needs, count),
+    kept: kept.map(at => group_of[at]),
+    group_of,
+    given_needs: proof_only(needs),
+    given_kept: proof_only(kept),
+  }
+}
+
+fn check_positions(needs: [Need], kept: [Int], size: Size) fails NoSuchPosition {
+  claim succeeds == are_all_inside(needs, kept, size)
+  claim if fails problem { is_outside(problem, needs, kept, size) }
+
   for (needer, needed) in needs {
     check_position(needer, size)
     check_position(needed, size)
   }
 
   for position in kept { check_position(position, size) }
+}
+
+fn check_position(position: Int, list_size: Size) fails NoSuchPosition {
+  if not 0 <= position < list_size { fail NoSuchPosition { position, list_size } }
+}
+
+// Returns the number of groups, and each change's group.
+fn number_groups(size: Size, needs: [Need]) -> (Size, List<Size>) {
+  proved require are_all_inside(needs, [], size)
+  claim result.1.size == size and result.0 <= size and result.0 <= 1 << 30
+  claim are_below(result.1, result.0) and every group in 0..result.0 { result.1.has(group) }
+  claim every need in needs { result.1[need.0] >= result.1[need.1] }
 
   whole = Graph.from_edges(size, needs) else panic("there are at most 2^30 changes and needs")
   components = whole.strongly_connected_components()
   group_of = components.labels.map(label => Size(label))
 
-  // The library doesn't prove that it numbers the groups in order, or that it uses every number.
+  // The library doesn't prove that it uses every number, or that it numbers the groups in order.
   if flags(group_of, components.count).has(false) { panic("every group has a change") }
+  if needs.any(need => group_of[need.0] < group_of[need.1]) {
+    panic("a group comes after those that it needs")
+  }
+
+  (components.count, group_of)
+}
+
+fn links_between(group_of: [Size], needs: [Need], count: Size) -> List<Link> {
+  proved require are_all_inside(needs, [], group_of.size), are_below(group_of, count)
+  proved require every need in needs { group_of[need.0] >= group_of[need.1] }
+  claim are_links_for(result, needs, group_of) and are_latest_first(result, count)
 
   var links = List<Link>()
-  for (needer, needed) in needs {
-    (from, to) = (group_of[needer], group_of[needed])
-    if from < to { panic("a group comes after those that it needs") }
+  for at, need in needs {
+    invariant are_links_for(links, needs[..at], group_of)
+
+    (from, to) = (group_of[need.0], group_of[need.1])
     if from > to { links.push(Link { from, to }) }
   }
 
   links.sort_by_int(link => -link.from)
-  Groups {
-    count: components.count,
-    group_of,
-    links,
-    kept: kept.map(at => group_of[at]),
-    given_needs: proof_only(needs),
-    given_kept: proof_only(kept),
-  }
-}
-
-fn check_position(position: Int, list_size: Size) fails NoSuchPosition {
-  if not 0 <= position < list_size { fail NoSuchPosition { position, list_size } }
+  links
 }
 
 // Returns the positions of the changes in these groups, in their original order.
@@ -191,16 +218,28 @@ spec fn Groups.stands_for(self, needs: [Need], kept: [Int]) -> Bool {
   are_all_inside(needs, kept, @group_of.size)
     and @kept.size == kept.size
     and (every i in 0..kept.size { @kept[i] == @group_of[kept[i]] })
-    and (every need in needs {
-      @group_of[need.0] == @group_of[need.1] or any link in @links {
-        link.from == @group_of[need.0] and link.to == @group_of[need.1]
-      }
-    })
-    and every link in @links {
+    and are_links_for(@links, needs, @group_of)
+}
+
+spec fn are_links_for(links: [Link], needs: [Need], group_of: [Size]) -> Bool {
+  require are_all_inside(needs, [], group_of.size)
+
+  (every need in needs {
+    group_of[need.0] == group_of[need.1] or any link in links {
+      link.from == group_of[need.0] and link.to == group_of[need.1]
+    }
+  })
+    and every link in links {
       any need in needs {
-        link.from == @group_of[need.0] and link.to == @group_of[need.1]
+        link.from == group_of[need.0] and link.to == group_of[need.1]
       }
     }
+}
+
+spec fn are_latest_first(links: [Link], count: Int) -> Bool {
+  every j in 0..links.size {
+    links[j].from < count and every i in 0..j { links[i].from >= links[j].from }
+  }
 }
 
 pub spec fn Groups.are_members(self, positions: [Size], set: [Size]) -> Bool {

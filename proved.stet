@@ -1,6 +1,6 @@
 // This file is only here for its proofs. It has no "pub module" line, so users can't import it.
 import graph
-import ./groups { Groups }
+import ./groups
 import ./minimiser { Minimiser, Need, Verdict, is_picked, minimise, minimise_with_needs }
 import ./search { is_in_order, one_more }
 import ./sweep { ceil_log2 }
@@ -145,7 +145,7 @@ pub fn minimise_needs_with_watched_judge(items: [Int], needs: [Need], kept: [Int
   // Only the finding of groups may panic, and that's done before any trial.
   claim never panics except [
     one_more,
-    Groups.find,
+    groups.number_groups,
     graph.Graph.checked,
     graph.Graph.strongly_connected_components,
     graph.components_of,
