@@ -17,6 +17,7 @@ pub fn AnySearch.new(size: Size, needs: [Need], kept: [Int]) -> AnySearch fails 
       and result.ties().are_for(needs, kept)
       and result.history().size == 0
       and is_full_list(result.current(), size)
+      and result.start() == result.current()
   }
 
   // A change that needs itself is the same as one that needs nothing.
@@ -27,9 +28,22 @@ pub fn AnySearch.new(size: Size, needs: [Need], kept: [Int]) -> AnySearch fails 
   :grouped(GroupSearch.new(Groups.find(size, needs, kept)))
 }
 
+// Before any trial, moves the start to a subset that's known to fail.
+pub fn AnySearch.start_inside(edit self, subset: [Size]) {
+  proved require @history().size == 0, @ties().allows(subset), subset.size <= @total()
+  claim @start() == subset and @current() == subset and @history().size == 0
+  claim @total() == (old self).total() and identical(@ties(), (old self).ties())
+  claim (self is :plain(_)) == (old self is :plain(_))
+
+  match edit self {
+    :plain(search) => search = Search.inside(subset, search.total)
+    :grouped(search) => search.start_inside(subset)
+  }
+}
+
 pub fn AnySearch.is_finished(self) -> Bool {
   claim if result { @ties().is_minimal(@current(), @history()) }
-  claim every culprit in 0..@total() {
+  claim every culprit in @start() {
     if result and is_lone_culprit(@history(), culprit) { @ties().is_just_for(culprit, @current()) }
   }
 
@@ -58,6 +72,7 @@ pub fn AnySearch.report(edit self, verdict: Verdict) {
   claim (old self).proposal() is some(subset)
     and @history() == (old self).history() + [Trial { subset, verdict }]
     and @current() == if verdict is :failed { subset } else { (old self).current() }
+  claim @start() == (old self).start()
   claim @total() == (old self).total() and identical(@ties(), (old self).ties())
   claim (self is :plain(_)) == (old self is :plain(_))
   claim terminates
@@ -83,9 +98,9 @@ pub fn AnySearch.free(self) -> List<Size> {
 }
 
 pub fn AnySearch.trials(self) -> Int {
-  claim result == @history().size and result <= @total() * @total()
-  claim every culprit in 0..@total() {
-    if is_lone_culprit(@history(), culprit) { result <= 2 * ceil_log2(@total()) + 3 }
+  claim result == @history().size and result <= @start().size * @start().size
+  claim every culprit in @start() {
+    if is_lone_culprit(@history(), culprit) { result <= 2 * ceil_log2(@start().size) + 3 }
   }
 
   match self {
@@ -107,6 +122,13 @@ pub spec fn AnySearch.total(self) -> Int {
   match self {
     :plain(search) => search.total
     :grouped(search) => search.total()
+  }
+}
+
+pub spec fn AnySearch.start(self) -> [Size] {
+  match self {
+    :plain(search) => search.start
+    :grouped(search) => search.start
   }
 }
 

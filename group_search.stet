@@ -16,6 +16,8 @@ import ./ties { has_what_it_needs }
 
 pub type GroupSearch {
   pub readonly groups: Groups,
+  // The set that the search started from, and takes on trust. It's usually the full list.
+  pub readonly start: ProofOnly<List<Size>>,
   // The smallest subset that's known to fail, as positions and as groups.
   pub readonly current: List<Size>,
   left: List<Size>,
@@ -32,8 +34,8 @@ pub type GroupSearch {
   claim @groups.is_complete(@left)
   claim @groups.are_members(@current, @left) and @current.size <= @groups.group_of.size
   claim has_what_it_needs(@current, @groups.ties().needs, @groups.ties().kept)
-  // The current set is the full list, or a subset that was reported to fail.
-  claim is_full_list(@current, @groups.group_of.size)
+  // The current set is the one that it started from, or a subset that was reported to fail.
+  claim @current == @start
     or any trial in @history { trial.subset == @current and trial.verdict is :failed }
   // Nothing smaller has been reported to fail.
   claim every trial in @history {
@@ -45,21 +47,34 @@ pub type GroupSearch {
   claim is_sound(@sweep, @groups, @left, @needed, @history)
   claim @trials == @history.size
   claim @unresolved_trials == @history.count(trial => trial.verdict is :unresolved)
-  claim @trials + most_group_trials(@sweep, @left.size) <= @groups.count * @groups.count
+  claim @trials + most_group_trials(@sweep, @left.size) <= @start.size * @start.size
   // A lone culprit takes logarithmically many trials.
-  claim every culprit in 0..@groups.group_of.size {
-    if is_lone_culprit(@history, culprit) { @trials <= 2 * ceil_log2(@groups.group_of.size) + 3 }
+  claim every culprit in @start {
+    if is_lone_culprit(@history, culprit) { @trials <= 2 * ceil_log2(@start.size) + 3 }
   }
 
 pub fn GroupSearch.new(take groups: Groups) -> GroupSearch {
   claim identical(result.groups, old groups) and result.history.size == 0
-  claim is_full_list(result.current, result.total())
+  claim is_full_list(result.current, result.total()) and result.start == result.current
 
   left = List<Size>.filled_by(groups.count, group => group)
   current = groups.members(left)
   sweep = GroupSweep.first(groups, left)
   proof search_starts_on_course(groups, left)
-  GroupSearch { groups, current, left, sweep }
+  GroupSearch { groups, start: proof_only(current), current, left, sweep }
+}
+
+// Before any trial, moves the start to a subset that's known to fail. The groups stay as they are,
+// since finding them again could panic.
+pub fn GroupSearch.start_inside(edit self, subset: [Size]) {
+  proved require @history.size == 0, @groups.ties().allows(subset)
+  claim identical(@groups, old @groups) and @history.size == 0
+  claim @start == subset and @current == subset
+
+  @start = proof_only(subset)
+  @current = subset
+  @left = @groups.holding(subset)
+  @sweep = GroupSweep.first(@groups, @left)
 }
 
 pub fn GroupSearch.is_finished(self) -> Bool {
@@ -105,7 +120,7 @@ pub fn GroupSearch.report(edit self, verdict: Verdict) {
   claim (old self).proposal() is some(subset)
     and @history == old @history + [Trial { subset, verdict }]
     and @current == if verdict is :failed { subset } else { old @current }
-  claim identical(@groups, old @groups)
+  claim identical(@groups, old @groups) and @start == old @start
   claim terminates
 
   sweep = @sweep else never

@@ -9,7 +9,16 @@ fn search_for(model: Model) -> GroupSearch {
 // Runs a search to its end, and checks it against the model on the way. It keeps its own record of
 // the trials, and uses none of the search's.
 fn run_checked(model: Model, judge: fn([Size]) -> Verdict) -> (List<Size>, List<SeenTrial>) {
-  var search = search_for(model), trials = List<SeenTrial>(), last_failing = model.full_list()
+  finish_checked(search_for(model), model.full_list(), model, judge)
+}
+
+fn finish_checked(
+  take search: GroupSearch,
+  start: [Size],
+  model: Model,
+  judge: fn([Size]) -> Verdict,
+) -> (List<Size>, List<SeenTrial>) {
+  var trials = List<SeenTrial>(), last_failing = copy start
   expect search.current == last_failing and search.free() == model.free_in(last_failing)
   expect search.is_finished() == search.free().is_empty()
 
@@ -32,7 +41,7 @@ fn run_checked(model: Model, judge: fn([Size]) -> Verdict) -> (List<Size>, List<
     expect search.unresolved_trials == trials.count(trial => trial.verdict is :unresolved)
   }
 
-  expect search.is_finished() and trials.size <= model.size * model.size
+  expect search.is_finished() and trials.size <= start.size * start.size
   for rest in last_failing.filter_map(change => model.without_group(change, last_failing)) {
     expect trials.any(trial => trial.subset == rest and trial.verdict is not :failed)
   }
@@ -56,6 +65,19 @@ test "the rules hold for any needs and verdicts" (
 ) {
   var left = copy verdicts
   _ = run_checked(Model.from_any(size, needs, kept), _ => left.pop() else :passed)
+}
+
+test "the rules hold for a search that starts inside a subset" (
+  size: SmallSize,
+  needs: Needs,
+  kept: Kept,
+  verdicts: List<Verdict>,
+) {
+  model = Model.from_any(size, needs, kept)
+  start = model.with_all_needed(model.kept + List<Int>.filled_by(size / 3, at => 3 * at))
+  var search = search_for(model), left = copy verdicts
+  search.start_inside(start)
+  _ = finish_checked(search, start, model, _ => left.pop() else :passed)
 }
 
 // Each run changes the last :passed of the run before to :failed, so every path is taken once.

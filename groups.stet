@@ -123,6 +123,18 @@ pub fn Groups.members(self, set: [Size]) -> List<Size> {
   List<Size>.filled_by(@group_of.size, at => at).filter(at => is_in_set[@group_of[at]])
 }
 
+// Returns the groups that these changes are in.
+pub fn Groups.holding(self, positions: [Size]) -> List<Size> {
+  proved require are_below(positions, @group_of.size)
+  claim is_in_order(result, @count) and result.size <= @count
+  claim every group in 0..@count {
+    result.has(group) == any at in positions { @group_of[at] == group }
+  }
+
+  is_in_set = flags(positions.map(at => @group_of[at]), @count)
+  List<Size>.filled_by(@count, group => group).filter(group => is_in_set[group])
+}
+
 // Returns the groups of a set that aren't kept, and that no other group in it needs.
 pub fn Groups.free(self, set: [Size]) -> List<Size> {
   proved require are_below(set, @count)

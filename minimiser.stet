@@ -61,7 +61,7 @@ pub fn minimise<T: Copy, E>(items: [T], judge: fn([T]) -> Verdict fails E) -> Li
   var narrowing = Search.new(items.size)
   while narrowing.proposal() is some(positions) {
     decreases items.size * items.size - narrowing.trials
-    invariant narrowing.total == items.size
+    invariant narrowing.total == items.size and is_full_list(narrowing.start, items.size)
     invariant ask.calls.size == narrowing.trials and ask never failed
     invariant every ask(_, asked, _) returned _ {
       any trial in narrowing.history { trial.subset == asked }

@@ -17,6 +17,8 @@ pub spec data Trial { subset: List<Size>, verdict: Verdict }
 
 pub type Search {
   pub readonly total: Size,
+  // The set that the search started from, and takes on trust. It's usually the full list.
+  pub readonly start: ProofOnly<List<Size>>,
   // The smallest subset that's known to fail.
   pub readonly current: List<Size>,
   // This is none once the search has finished.
@@ -26,9 +28,9 @@ pub type Search {
   pub readonly unresolved_trials: Int = 0,
   pub readonly history: ProofOnly<List<Trial>> = proof_only([]),
 }
-  claim is_in_order(@current, @total) and @current.size <= @total
-  // The current set is the full list, or a subset that was reported to fail.
-  claim is_full_list(@current, @total)
+  claim is_in_order(@current, @total) and @current.size <= @start.size <= @total
+  // The current set is the one that it started from, or a subset that was reported to fail.
+  claim @current == @start
     or any trial in @history { trial.subset == @current and trial.verdict is :failed }
   // Nothing smaller has been reported to fail.
   claim every trial in @history {
@@ -47,19 +49,29 @@ pub type Search {
   claim @trials == @history.size
   claim @unresolved_trials == @history.count(trial => trial.verdict is :unresolved)
   // A search takes at most quadratically many trials.
-  claim @trials <= @total * @total
-  claim @trials + most_trials(@sweep, @current.size) <= @total * @total
+  claim @trials <= @start.size * @start.size
+  claim @trials + most_trials(@sweep, @current.size) <= @start.size * @start.size
   // A lone culprit takes logarithmically many.
-  claim every culprit in 0..@total {
-    if is_lone_culprit(@history, culprit) { @trials <= 2 * ceil_log2(@total) + 1 }
+  claim every culprit in @start {
+    if is_lone_culprit(@history, culprit) { @trials <= 2 * ceil_log2(@start.size) + 1 }
   }
-  claim is_on_course(@history, @current, @sweep, @total)
+  claim is_on_course(@history, @current, @sweep, @start.size)
 
 pub fn Search.new(size: Size) -> Search {
   claim result.total == size and is_full_list(result.current, size) and result.history.size == 0
+  claim result.start == result.current
 
-  current = List<Size>.filled_by(size, position => position)
-  Search { total: size, current, sweep: Sweep.first(size), needed: Needed.new() }
+  Search.inside(List<Size>.filled_by(size, position => position), size)
+}
+
+// Starts on a subset that's known to fail, in a list of `total` items.
+pub fn Search.inside(take subset: List<Size>, total: Size) -> Search {
+  proved require is_in_order(subset, total), subset.size <= total
+  claim result.total == total and result.history.size == 0
+  claim result.start == old subset and result.current == old subset
+
+  sweep = Sweep.first(subset.size)
+  Search { total, start: proof_only(subset), current: subset, sweep, needed: Needed.new() }
 }
 
 pub fn Search.is_finished(self) -> Bool {
@@ -69,7 +81,7 @@ pub fn Search.is_finished(self) -> Bool {
   }
 
   // A lone culprit is all that's left.
-  claim every culprit in 0..@total {
+  claim every culprit in @start {
     if result and is_lone_culprit(@history, culprit) { @current == [culprit] }
   } by {
     if result and is_lone_culprit(@history, culprit) {
@@ -104,7 +116,7 @@ pub fn Search.report(edit self, verdict: Verdict) {
   claim (old self).proposal() is some(subset)
     and @history == old @history + [Trial { subset, verdict }]
     and @current == if verdict is :failed { subset } else { old @current }
-  claim @total == old @total
+  claim @total == old @total and @start == old @start
   claim terminates
 
   @trials = one_more(@trials)
@@ -112,7 +124,7 @@ pub fn Search.report(edit self, verdict: Verdict) {
 
   sweep = @sweep else never
   chunk = sweep.chunk()
-  proof trial_stays_on_course(@history, @current, sweep, @total, verdict)
+  proof trial_stays_on_course(@history, @current, sweep, @total, @start.size, verdict)
   @history = proof_only(@history + [Trial { subset: chunk.cut_from(@current), verdict }])
   if verdict is :failed {
     @current.remove_range(chunk.start, chunk.end)
@@ -137,15 +149,15 @@ pub fn Search.report(edit self, verdict: Verdict) {
 
     // Without this, the proof that the chunk is in range takes a long search.
     invariant if @sweep is some(running) { running.end <= @current.size }
-    invariant @trials + most_trials(@sweep, @current.size) <= @total * @total
+    invariant @trials + most_trials(@sweep, @current.size) <= @start.size * @start.size
     invariant singles_are_needed(@needed, @sweep, @current.size)
-    invariant is_on_course(@history, @current, @sweep, @total)
+    invariant is_on_course(@history, @current, @sweep, @start.size)
 
-    proof skip_stays_on_course(@history, @current, ahead, @total)
+    proof skip_stays_on_course(@history, @current, ahead, @total, @start.size)
     @sweep = ahead.next(@current.size, was_dropped: false)
   }
 
-  proof course_limits_trials(@history, @current, @sweep, @total)
+  proof course_limits_trials(@history, @current, @sweep, @start)
 }
 
 // This is a function of its own so that `never panics` can leave out just this overflow.

@@ -77,6 +77,20 @@ test "an unresolved trial steers the search as a pass does" (
   expect subsets_proposed(size, verdicts) == subsets_proposed(size, resolved)
 }
 
+test "a search inside a subset goes as it would on a list of that size" (
+  size: SmallSize,
+  verdicts: List<Verdict>,
+) {
+  start = List<Size>.filled_by(size, at => 3 * at + 1)
+  var search = Search.inside(start, 3 * size), left = copy verdicts
+  for subset in subsets_proposed(size, verdicts) {
+    expect search.proposal() == some(subset.map(at => start[at]))
+    search.report(left.pop() else :passed)
+  }
+
+  expect search.is_finished()
+}
+
 // Each run changes the last :passed of the run before to :failed, so every path is taken once.
 test "the rules hold for every way that a short search can go" {
   size = each(0..=7)

@@ -20,6 +20,17 @@ pub spec fn has_what_it_needs(subset: [Int], needs: [(Int, Int)], kept: [Int]) -
   }
 }
 
+// The subset is in order, has what it needs, and splits no group.
+pub spec fn Ties.allows(self, subset: [Size]) -> Bool {
+  is_in_order(subset, @group_of.size)
+    and has_what_it_needs(subset, @needs, @kept)
+    and every change in subset {
+      every other in 0..@group_of.size {
+        if @are_grouped(change, other) { subset.has(other) }
+      }
+    }
+}
+
 // None of the changes in this one's group is kept, and no other change in the set needs one of
 // them.
 pub spec fn Ties.is_free(self, change: Int, set: [Int]) -> Bool {

@@ -6,14 +6,14 @@
 part of search
 
 // For each item that could still be a lone culprit, the trials so far and those that it would take
-// to finish are within the limit.
-spec fn is_on_course(history: [Trial], current: [Size], sweep: Sweep?, total: Int) -> Bool {
+// to finish are within the limit for the set that the search started from.
+spec fn is_on_course(history: [Trial], current: [Size], sweep: Sweep?, start_size: Int) -> Bool {
   opaque
 
   every at in 0..current.size {
     if is_lone_culprit(history, current[at]) {
       is_halving(sweep, current.size, at)
-        and history.size + trials_to_finish(sweep, current.size) <= 2 * ceil_log2(total) + 1
+        and history.size + trials_to_finish(sweep, current.size) <= 2 * ceil_log2(start_size) + 1
     }
   }
 }
@@ -45,45 +45,52 @@ proof fn trial_stays_on_course(
   current: [Size],
   sweep: Sweep,
   total: Size,
+  start_size: Int,
   verdict: Verdict,
 ) {
   spec subset = sweep.chunk().cut_from(current)
   spec later = if verdict is :failed { subset } else { current }
 
   require is_in_order(current, total), sweep.end <= current.size <= total
-  require is_on_course(history, current, sweep, total)
+  require is_on_course(history, current, sweep, start_size)
 
   claim is_on_course(
     history + [Trial { subset, verdict }],
     later,
     sweep.next(later.size, was_dropped: verdict is :failed),
-    total,
+    start_size,
   )
 
   next = sweep.next(later.size, was_dropped: verdict is :failed)
   prove every at in 0..later.size {
     if is_lone_culprit(history + [Trial { subset, verdict }], later[at]) {
       is_halving(next, later.size, at)
-        and history.size + 1 + trials_to_finish(next, later.size) <= 2 * ceil_log2(total) + 1
+        and history.size + 1 + trials_to_finish(next, later.size) <= 2 * ceil_log2(start_size) + 1
     }
   }
 }
 
 // A chunk that's skipped has been tried, so it has the culprit, and would have been kept anyway.
-proof fn skip_stays_on_course(history: [Trial], current: [Size], sweep: Sweep, total: Size) {
+proof fn skip_stays_on_course(
+  history: [Trial],
+  current: [Size],
+  sweep: Sweep,
+  total: Size,
+  start_size: Int,
+) {
   require is_in_order(current, total), sweep.end <= current.size <= total
   require did_not_fail(history, sweep.chunk().cut_from(current))
-  require is_on_course(history, current, sweep, total)
-  claim is_on_course(history, current, sweep.next(current.size, was_dropped: false), total)
+  require is_on_course(history, current, sweep, start_size)
+  claim is_on_course(history, current, sweep.next(current.size, was_dropped: false), start_size)
 }
 
 // The culprit is never dropped, so the limit on the items that are left is a limit on every one.
-proof fn course_limits_trials(history: [Trial], current: [Size], sweep: Sweep?, total: Size) {
-  require is_full_list(current, total)
+proof fn course_limits_trials(history: [Trial], current: [Size], sweep: Sweep?, start: [Size]) {
+  require current == start
     or any trial in history { trial.subset == current and trial.verdict is :failed }
-  require is_on_course(history, current, sweep, total)
-  claim every culprit in 0..total {
-    if is_lone_culprit(history, culprit) { history.size <= 2 * ceil_log2(total) + 1 }
+  require is_on_course(history, current, sweep, start.size)
+  claim every culprit in start {
+    if is_lone_culprit(history, culprit) { history.size <= 2 * ceil_log2(start.size) + 1 }
   }
 }
 
