@@ -2,7 +2,7 @@
 // the current set without one range, so the plain search can do with far less time and memory.
 
 import ./group_search { GroupSearch }
-import ./groups { Groups, Need, NoSuchPosition, are_all_inside, is_outside }
+import ./groups { Groups, Need, NoSuchPosition, are_all_inside, check_positions, flags, is_outside }
 import ./search { Search, Trial, Verdict, is_full_list, is_in_order, is_lone_culprit }
 import ./sweep { ceil_log2 }
 import ./ties { Ties, has_what_it_needs }
@@ -26,6 +26,22 @@ pub fn AnySearch.new(size: Size, needs: [Need], kept: [Int]) -> AnySearch fails 
   }
 
   :grouped(GroupSearch.new(Groups.find(size, needs, kept)))
+}
+
+// Returns the suspects, the kept changes and all that those need, in their original order.
+pub fn AnySearch.subset_for(self, suspects: [Int]) -> List<Size> fails NoSuchPosition {
+  claim succeeds == are_all_inside([], suspects, @total())
+  claim if fails problem { is_outside(problem, [], suspects, @total()) }
+  claim if succeeds { @ties().allows(result) and result.size <= @total() }
+  claim if succeeds { @ties().is_just_for_all(suspects, result) }
+
+  size = @total()
+  check_positions([], suspects, size)
+  changes = suspects.map(position => Size(position))
+  if self is :grouped(search) { return search.groups.with_all_needed(changes) }
+
+  is_suspect = flags(changes, size)
+  List<Size>.filled_by(size, at => at).filter(at => is_suspect[at])
 }
 
 // Before any trial, moves the start to a subset that's known to fail.
@@ -83,6 +99,13 @@ pub fn AnySearch.report(edit self, verdict: Verdict) {
   }
 }
 
+pub fn AnySearch.total(self) -> Size {
+  match self {
+    :plain(search) => search.total
+    :grouped(search) => search.groups.group_of.size
+  }
+}
+
 pub fn AnySearch.current(self) -> [Size] {
   match self {
     :plain(search) => search.current
@@ -117,13 +140,6 @@ pub fn AnySearch.unresolved_trials(self) -> Int {
 }
 
 // The rest of this file defines terms for the claims.
-
-pub spec fn AnySearch.total(self) -> Int {
-  match self {
-    :plain(search) => search.total
-    :grouped(search) => search.total()
-  }
-}
 
 pub spec fn AnySearch.start(self) -> [Size] {
   match self {

@@ -13,7 +13,7 @@ import ./ties { Ties, has_what_it_needs }
 // The change at the first position needs the one at the second.
 pub type Need = (Int, Int)
 
-// A need or a kept position names a change that isn't in the list.
+// A need, a kept position or a hunch names a change that isn't in the list.
 pub data NoSuchPosition { position: Int, list_size: Size }
 
 NoSuchPosition is Shown {
@@ -61,7 +61,7 @@ pub fn Groups.find(size: Size, needs: [Need], kept: [Int]) -> Groups fails NoSuc
   }
 }
 
-fn check_positions(needs: [Need], kept: [Int], size: Size) fails NoSuchPosition {
+pub fn check_positions(needs: [Need], kept: [Int], size: Size) fails NoSuchPosition {
   claim succeeds == are_all_inside(needs, kept, size)
   claim if fails problem { is_outside(problem, needs, kept, size) }
 
@@ -121,6 +121,17 @@ pub fn Groups.members(self, set: [Size]) -> List<Size> {
 
   is_in_set = flags(set, @count)
   List<Size>.filled_by(@group_of.size, at => at).filter(at => is_in_set[@group_of[at]])
+}
+
+// Returns the positions of these changes, the kept ones and all that those need.
+pub fn Groups.with_all_needed(self, changes: [Size]) -> List<Size> {
+  proved require are_below(changes, @group_of.size)
+  claim @ties().allows(result) and @ties().is_just_for_all(changes, result)
+  claim result.size <= @group_of.size
+
+  all = List<Size>.filled_by(@count, group => group)
+  unneeded = @not_needed_by(@kept + @holding(changes), all)
+  @members(@without(unneeded, all))
 }
 
 // Returns the groups that these changes are in.
@@ -193,7 +204,7 @@ pub fn Groups.without(self, dropped: [Size], set: [Size]) -> List<Size> {
 }
 
 // Returns a flag for each group, which says whether it's in the set.
-fn flags(set: [Size], count: Size) -> List<Bool> {
+pub fn flags(set: [Size], count: Size) -> List<Bool> {
   proved require are_below(set, count)
   claim result.size == count and every group in 0..count { result[group] == set.has(group) }
 

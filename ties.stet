@@ -65,6 +65,16 @@ pub spec fn Ties.is_just_for(self, culprit: Int, set: [Int]) -> Bool {
   }
 }
 
+// The set has the suspects, and no free group but theirs. So each of its other groups is kept, or
+// is needed by another.
+pub spec fn Ties.is_just_for_all(self, suspects: [Int], set: [Int]) -> Bool {
+  (every suspect in suspects { set.has(suspect) }) and every change in set {
+    if @is_free(change, set) {
+      any suspect in suspects { @are_grouped(change, suspect) }
+    }
+  }
+}
+
 pub spec fn Ties.are_grouped(self, one: Int, other: Int) -> Bool {
   0 <= one < @group_of.size and 0 <= other < @group_of.size and @group_of[one] == @group_of[other]
 }
