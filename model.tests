@@ -1,5 +1,5 @@
-// A slow, plain model of needs and kept changes, in the ticket's words. It shares no code with the
-// package.
+// A slow, plain model of needs, kept changes and hunches, in the tickets' words. It shares no code
+// with the package.
 
 pub data Model { size: Size, needs: List<(Int, Int)> = [], kept: List<Int> = [] }
 
@@ -23,6 +23,12 @@ pub fn Model.with_all_needed(self, changes: [Int]) -> List<Size> {
   }
 
   @full_list().filter(position => found.has(position))
+}
+
+// Returns the first proposal for these suspects, or none if it's as if there were no hunch.
+pub fn Model.hunch_for(self, suspects: [Int]) -> List<Size>? {
+  subset = @with_all_needed(@kept + suspects)
+  if suspects.is_empty() or subset == @full_list() { none } else { subset }
 }
 
 // Whether the subset has all the kept changes, and everything that its changes need.
