@@ -8,6 +8,7 @@ must only panic explicitly
 
 import ./any_search { AnySearch }
 import ./groups { are_all_inside, is_outside }
+import ./hunch_search { HunchSearch, extra_trials }
 import ./search { Search, did_not_fail, is_full_list, is_in_order, is_lone_culprit }
 import ./sweep { ceil_log2 }
 import ./ties { has_what_it_needs }
@@ -18,8 +19,8 @@ pub type Verdict = search.Verdict
 // A pair of positions in the list, counted from 0. The first change needs the second.
 pub type Need = groups.Need
 
-// The failure for a need or a kept position that's outside the list. It has that `position`, and
-// the `list_size`.
+// The failure for a position in the needs, the kept ones or the hunch that's outside the list. It
+// has that `position`, and the `list_size`.
 pub type NoSuchPosition = groups.NoSuchPosition
 
 // Runs a whole search on a list that the caller has seen to fail, and returns the items that are
@@ -103,16 +104,18 @@ pub fn minimise<T: Copy, E>(items: [T], judge: fn([T]) -> Verdict fails E) -> Li
 }
 
 // Runs a whole search in which every subset has the `kept` positions, and all that its changes
-// need. It fails before any trial if a position is outside the list.
+// need. The positions in `hunch` are tried first, with just those others. It fails before any trial
+// if a position is outside the list.
 pub fn minimise_with_needs<T: Copy, E>(
   items: [T],
   judge: fn([T]) -> Verdict fails E,
   needs: [Need] = [],
   kept: [Int] = [],
+  hunch: [Int] = [],
 ) -> List<T> fails E | NoSuchPosition {
   // The judge isn't asked anything unless every position is inside the list.
-  claim before ask(_, _, _) { are_all_inside(needs, kept, items.size) }
-  claim fails == (not are_all_inside(needs, kept, items.size) or ask failed _)
+  claim before ask(_, _, _) { are_all_inside(needs, kept + hunch, items.size) }
+  claim fails == (not are_all_inside(needs, kept + hunch, items.size) or ask failed _)
 
   // It's shown items in their original order, with the kept ones and all that they need. It's never
   // shown the same subset twice, and at most quadratically many.
@@ -121,12 +124,12 @@ pub fn minimise_with_needs<T: Copy, E>(
   }
 
   claim before ask(_, positions, _) { ask(positions: positions) never called }
-  claim ask.calls.size <= items.size * items.size
+  claim ask.calls.size <= items.size * items.size + extra_trials(hunch)
 
   // A lone culprit takes logarithmically many.
   claim every culprit in 0..items.size {
     if succeeds and was_only_culprit_blamed(culprit) {
-      ask.calls.size <= 2 * ceil_log2(items.size) + 3
+      ask.calls.size <= 2 * ceil_log2(items.size) + 3 + extra_trials(hunch)
     }
   }
 
@@ -149,17 +152,18 @@ pub fn minimise_with_needs<T: Copy, E>(
 
   claim terminates
 
-  var narrowing = AnySearch.new(items.size, needs, kept)
-  spec first_ties = narrowing.ties()
+  var narrowing = HunchSearch.new(AnySearch.new(items.size, needs, kept), hunch)
+  spec first_ties = narrowing.search.ties()
   while narrowing.proposal() is some(positions) {
-    decreases items.size * items.size - narrowing.trials()
-    invariant narrowing.total() == items.size and identical(narrowing.ties(), first_ties)
+    decreases items.size * items.size + 1 - narrowing.trials()
+    invariant narrowing.search.total() == items.size
+      and identical(narrowing.search.ties(), first_ties)
     invariant ask.calls.size == narrowing.trials() and ask never failed
     invariant every ask(_, asked, _) returned _ {
-      any trial in narrowing.history() { trial.subset == asked }
+      any trial in narrowing.history { trial.subset == asked }
     }
 
-    invariant every trial in narrowing.history() {
+    invariant every trial in narrowing.history {
       any ask(_, asked, _) returned verdict { asked == trial.subset and verdict == trial.verdict }
     }
 
@@ -167,17 +171,17 @@ pub fn minimise_with_needs<T: Copy, E>(
   }
 
   prove narrowing.is_finished()
-  prove were_groups_judged_minimal(narrowing.current(), first_ties)
+  prove were_groups_judged_minimal(narrowing.search.current(), first_ties)
   prove every culprit in 0..items.size {
     if was_only_culprit_blamed(culprit) {
-      is_lone_culprit(narrowing.history(), culprit)
-        and first_ties.is_just_for(culprit, narrowing.current())
+      is_lone_culprit(narrowing.history, culprit)
+        and first_ties.is_just_for(culprit, narrowing.search.current())
     }
   }
 
-  prove has_what_it_needs(narrowing.current(), needs, kept)
-  left = pick(items, narrowing.current())
-  prove is_picked(left, items, narrowing.current())
+  prove has_what_it_needs(narrowing.search.current(), needs, kept)
+  left = pick(items, narrowing.search.current())
+  prove is_picked(left, items, narrowing.search.current())
   left
 }
 
@@ -186,9 +190,9 @@ pub fn minimise_with_needs<T: Copy, E>(
 pub type Minimiser<T> {
   // The full list, as it was given.
   pub readonly items: List<T>,
-  search: AnySearch,
+  narrowing: HunchSearch,
 }
-  claim @search.total() == @items.size
+  claim @narrowing.search.total() == @items.size
 
 pub data Progress {
   // The sizes of the full list and of the current set.
@@ -211,21 +215,23 @@ Progress is Shown {
 pub fn Minimiser.new(take items: List<T>) -> Minimiser<T> {
   claim identical(result.items, old items) and result.history().size == 0
   claim is_full_list(result.current_positions(), result.items.size)
-  claim result.is_plain() and result.ties().are_for([], [])
+  claim result.is_plain() and result.ties().are_for([], []) and result.hunch().size == 0
 
   size = items.size
-  Minimiser { items, search: :plain(Search.new(size)) }
+  Minimiser { items, narrowing: HunchSearch.without_hunch(:plain(Search.new(size))) }
 }
 
 // Starts a search in which every subset has the `kept` positions, and all that its changes need.
+// The positions in `hunch` are tried first, with just those others.
 pub fn Minimiser.with_needs(
   take items: List<T>,
   needs: [Need] = [],
   kept: [Int] = [],
+  hunch: [Int] = [],
 ) -> Minimiser<T> fails NoSuchPosition {
   // It's refused just when a position is outside the list, and the failure names one that is.
-  claim succeeds == are_all_inside(needs, kept, old items.size)
-  claim if fails problem { is_outside(problem, needs, kept, old items.size) }
+  claim succeeds == are_all_inside(needs, kept + hunch, old items.size)
+  claim if fails problem { is_outside(problem, needs, kept + hunch, old items.size) }
 
   claim if succeeds {
     identical(result.items, old items) and result.history().size == 0
@@ -234,9 +240,10 @@ pub fn Minimiser.with_needs(
   claim if succeeds { is_full_list(result.current_positions(), result.items.size) }
   claim if succeeds { result.ties().are_for(needs, kept) }
   claim if succeeds and needs.is_empty() and kept.is_empty() { result.is_plain() }
+  claim if succeeds and hunch.is_empty() { result.hunch().size == 0 }
 
   size = items.size
-  Minimiser { items, search: AnySearch.new(size, needs, kept) }
+  Minimiser { items, narrowing: HunchSearch.new(AnySearch.new(size, needs, kept), hunch) }
 }
 
 // Returns the subset to try next, in the original order, or none if the search has finished. It
@@ -259,10 +266,10 @@ pub fn Minimiser.report(edit self, verdict: Verdict) {
       == if verdict is :failed { subset } else { (old self).current_positions() }
 
   claim identical(@items, old @items) and @is_plain() == (old self).is_plain()
-  claim identical(@ties(), (old self).ties())
+  claim identical(@ties(), (old self).ties()) and @hunch() == (old self).hunch()
   claim terminates
 
-  @search.report(verdict)
+  @narrowing.report(verdict)
 }
 
 // Returns the smallest subset that has failed so far, which is the full list at first.
@@ -298,10 +305,12 @@ pub fn Minimiser.is_finished(self) -> Bool {
     if result and @is_plain() and is_lone_culprit(@history(), culprit) { positions == [culprit] }
   }
 
-  @search.is_finished()
+  @narrowing.is_finished()
 }
 
 pub fn Minimiser.progress(self) -> Progress {
+  spec extra = extra_trials(@hunch())
+
   claim result.total == @items.size and result.remaining == @current_positions().size
   claim result.trials == @history().size
   claim result.unresolved == @history().count(trial => trial.verdict is :unresolved)
@@ -310,24 +319,26 @@ pub fn Minimiser.progress(self) -> Progress {
   claim result.remaining <= result.total and 0 <= result.unresolved <= result.trials
 
   // A search takes at most quadratically many trials.
-  claim result.trials <= @items.size * @items.size
+  claim result.trials <= @items.size * @items.size + extra
 
   // A lone culprit takes logarithmically many.
   claim every culprit in 0..@items.size {
-    if is_lone_culprit(@history(), culprit) { result.trials <= 2 * ceil_log2(@items.size) + 3 }
+    if is_lone_culprit(@history(), culprit) {
+      result.trials <= 2 * ceil_log2(@items.size) + 3 + extra
+    }
   }
 
   claim every culprit in 0..@items.size {
     if @is_plain() and is_lone_culprit(@history(), culprit) {
-      result.trials <= 2 * ceil_log2(@items.size) + 1
+      result.trials <= 2 * ceil_log2(@items.size) + 1 + extra
     }
   }
 
   Progress {
     total: @items.size,
-    remaining: @search.current().size,
-    trials: @search.trials(),
-    unresolved: @search.unresolved_trials(),
+    remaining: @narrowing.search.current().size,
+    trials: @narrowing.trials(),
+    unresolved: @narrowing.unresolved_trials(),
   }
 }
 
@@ -351,7 +362,7 @@ pub fn Minimiser.proposal_positions(self) -> List<Size>? {
     every trial in @history() { trial.subset != subset }
   }
 
-  @search.proposal()
+  @narrowing.proposal()
 }
 
 // The current set as positions in `items`.
@@ -368,7 +379,7 @@ pub fn Minimiser.current_positions(self) -> [Size] {
     if trial.verdict is :failed { result.size <= trial.subset.size }
   }
 
-  @search.current()
+  @narrowing.search.current()
 }
 
 // The changes in the current set's free groups, as positions in `items`.
@@ -380,7 +391,7 @@ pub fn Minimiser.free_positions(self) -> List<Size> {
     result.has(at) == (positions.has(at) and @ties().is_free(at, positions))
   }
 
-  @search.free()
+  @narrowing.search.free()
 }
 
 // A claim can't name a parameter's calls, so a judge is only called through this.
@@ -406,15 +417,18 @@ fn pick<T: Copy>(items: [T], positions: [Size]) -> List<T> {
 pub type Trial = search.Trial
 
 // Every proposal that has had a verdict, oldest first.
-pub spec fn Minimiser.history(self) -> [Trial] { @search.history() }
+pub spec fn Minimiser.history(self) -> [Trial] { @narrowing.history }
 
 // The needs and the kept positions, and the groups that were found for them.
 pub type Ties = ties.Ties
 
-pub spec fn Minimiser.ties(self) -> Ties { @search.ties() }
+pub spec fn Minimiser.ties(self) -> Ties { @narrowing.search.ties() }
+
+// The positions that the hunch came to, or an empty list if it's as if there were no hunch.
+pub spec fn Minimiser.hunch(self) -> [Size] { @narrowing.hunch }
 
 // No change is kept, or needs another. So each is a free group by itself.
-pub spec fn Minimiser.is_plain(self) -> Bool { @search is :plain(_) }
+pub spec fn Minimiser.is_plain(self) -> Bool { @narrowing.search is :plain(_) }
 
 // The subset is the items at these positions.
 pub spec fn is_picked<T: Exact>(subset: [T], items: [T], positions: [Size]) -> Bool {
