@@ -2,7 +2,9 @@
 // the current set without one range, so the plain search can do with far less time and memory.
 
 import ./group_search { GroupSearch }
-import ./groups { Groups, Need, NoSuchPosition, are_all_inside, check_positions, flags, is_outside }
+import ./groups {
+  Groups, Need, NoSuchPosition, are_all_inside, check_positions, in_order, is_outside,
+}
 import ./search { Search, Trial, Verdict, is_full_list, is_in_order, is_lone_culprit }
 import ./sweep { ceil_log2 }
 import ./ties { Ties, has_what_it_needs }
@@ -35,13 +37,12 @@ pub fn AnySearch.subset_for(self, suspects: [Int]) -> List<Size> fails NoSuchPos
   claim if succeeds { @ties().allows(result) and result.size <= @total() }
   claim if succeeds { @ties().is_just_for_all(suspects, result) }
 
-  size = @total()
-  check_positions([], suspects, size)
-  changes = suspects.map(position => Size(position))
-  if self is :grouped(search) { return search.groups.with_all_needed(changes) }
-
-  is_suspect = flags(changes, size)
-  List<Size>.filled_by(size, at => at).filter(at => is_suspect[at])
+  check_positions([], suspects, @total())
+  changes = in_order(suspects, @total())
+  match self {
+    :plain(_) => changes
+    :grouped(search) => search.groups.with_all_needed(changes)
+  }
 }
 
 // Before any trial, moves the start to a subset that's known to fail.
@@ -74,6 +75,8 @@ pub fn AnySearch.proposal(self) -> List<Size>? {
   claim if result is some(subset) {
     is_in_order(subset, @total())
       and has_what_it_needs(subset, @ties().needs, @ties().kept)
+      and subset.size < @current().size
+      and (every position in subset { @current().has(position) })
       and every trial in @history() { trial.subset != subset }
   }
 

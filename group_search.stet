@@ -8,7 +8,8 @@ import ./group_sweep {
   sweep_keeps_closing_in, sweep_starts_closing_in, trials_to_close_in,
 }
 import ./groups {
-  Groups, is_shorter, is_without, members_have_what_they_need, members_of_free_groups_are_free,
+  Groups, allowed_subset_is_complete, groups_are_no_more_than_members, is_shorter, is_without,
+  members_have_what_they_need, members_of_free_groups_are_free,
 }
 import ./search { Trial, Verdict, is_full_list, is_in_order, is_lone_culprit, one_more }
 import ./sweep { ceil_log2 }
@@ -33,6 +34,7 @@ pub type GroupSearch {
   claim is_in_order(@left, @groups.count) and @left.size <= @groups.count
   claim @groups.is_complete(@left)
   claim @groups.are_members(@current, @left) and @current.size <= @groups.group_of.size
+  claim is_in_order(@start, @groups.group_of.size)
   claim has_what_it_needs(@current, @groups.ties().needs, @groups.ties().kept)
   // The current set is the one that it started from, or a subset that was reported to fail.
   claim @current == @start
@@ -44,7 +46,7 @@ pub type GroupSearch {
   // Every earlier subset is ruled out, and the one that's waiting isn't.
   claim matches_history(@needed, @groups, @left, @history)
   claim if @sweep is some(sweep) { not remembers(@needed, sweep.chunk()) }
-  claim is_sound(@sweep, @groups, @left, @needed, @history)
+  claim is_sound(@sweep, @groups, @left, @needed, @history, @start)
   claim @trials == @history.size
   claim @unresolved_trials == @history.count(trial => trial.verdict is :unresolved)
   claim @trials + most_group_trials(@sweep, @left.size) <= @start.size * @start.size
@@ -60,14 +62,16 @@ pub fn GroupSearch.new(take groups: Groups) -> GroupSearch {
   left = List<Size>.filled_by(groups.count, group => group)
   current = groups.members(left)
   sweep = GroupSweep.first(groups, left)
-  proof search_starts_on_course(groups, left)
+  prove every group in 0..groups.count { left[group] == group and left.has(group) }
+  prove is_full_list(current, groups.group_of.size)
+  proof search_starts_on_course(groups, left, current)
   GroupSearch { groups, start: proof_only(current), current, left, sweep }
 }
 
 // Before any trial, moves the start to a subset that's known to fail. The groups stay as they are,
 // since finding them again could panic.
 pub fn GroupSearch.start_inside(edit self, subset: [Size]) {
-  proved require @history.size == 0, @groups.ties().allows(subset)
+  proved require @history.size == 0, @groups.ties().allows(subset), subset.size <= @total()
   claim identical(@groups, old @groups) and @history.size == 0
   claim @start == subset and @current == subset
 
@@ -75,6 +79,9 @@ pub fn GroupSearch.start_inside(edit self, subset: [Size]) {
   @current = subset
   @left = @groups.holding(subset)
   @sweep = GroupSweep.first(@groups, @left)
+  proof allowed_subset_is_complete(@groups, subset, @left)
+  proof groups_are_no_more_than_members(@groups, @left, subset)
+  proof search_starts_on_course(@groups, @left, subset)
 }
 
 pub fn GroupSearch.is_finished(self) -> Bool {
@@ -130,7 +137,7 @@ pub fn GroupSearch.report(edit self, verdict: Verdict) {
 
   rest = @groups.without(sweep.chunk(), @left)
   proof chunk_can_go(@groups, @left, sweep, rest)
-  proof trial_stays_on_course(@history, @groups, @left, rest, sweep, subset, verdict)
+  proof trial_stays_on_course(@history, @groups, @left, rest, sweep, subset, verdict, @start)
   @history = proof_only(@history + [Trial { subset, verdict }])
 
   chunk = Set.of(sweep.chunk())
@@ -147,8 +154,8 @@ pub fn GroupSearch.report(edit self, verdict: Verdict) {
   }
 
   next = sweep.next(@groups, @left, was_dropped: verdict is :failed)
-  @sweep = skip_known_chunks(next, @groups, @left, @needed, @history)
-  proof course_limits_trials(@history, @groups, @left, @sweep)
+  @sweep = skip_known_chunks(next, @groups, @left, @needed, @history, @start)
+  proof course_limits_trials(@history, @groups, @left, @sweep, @start)
 }
 
 // Returns the positions of the changes in the current set's free groups.
@@ -170,11 +177,12 @@ fn skip_known_chunks(
   left: [Size],
   needed: [Set<Size>],
   history: ProofOnly<List<Trial>>,
+  start: ProofOnly<List<Size>>,
 ) -> GroupSweep? {
   proved require is_in_order(left, groups.count), left.size <= groups.count
   proved require matches_history(needed, groups, left, history)
-  proved require is_sound(first, groups, left, needed, history)
-  claim is_sound(result, groups, left, needed, history)
+  proved require is_sound(first, groups, left, needed, history, start)
+  claim is_sound(result, groups, left, needed, history, start)
   claim if result is some(sweep) { not remembers(needed, sweep.chunk()) }
   claim most_group_trials(result, left.size) <= most_group_trials(old first, left.size)
   claim terminates
@@ -182,10 +190,10 @@ fn skip_known_chunks(
   var next = first
   while next is some(sweep) and needed.has(Set.of(sweep.chunk())) {
     decreases most_group_trials(next, left.size)
-    invariant is_sound(next, groups, left, needed, history)
+    invariant is_sound(next, groups, left, needed, history, start)
     invariant most_group_trials(next, left.size) <= most_group_trials(old first, left.size)
 
-    proof skip_stays_on_course(history, groups, left, sweep, needed)
+    proof skip_stays_on_course(history, groups, left, sweep, needed, start)
     next = sweep.next(groups, left, was_dropped: false)
   }
 

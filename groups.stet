@@ -130,20 +130,29 @@ pub fn Groups.with_all_needed(self, changes: [Size]) -> List<Size> {
   claim result.size <= @group_of.size
 
   all = List<Size>.filled_by(@count, group => group)
-  unneeded = @not_needed_by(@kept + @holding(changes), all)
-  @members(@without(unneeded, all))
+  staying = @kept + @holding(changes)
+  unneeded = @not_needed_by(staying, all)
+  set = @without(unneeded, all)
+  subset = @members(set)
+  spec own = @holding(changes)
+  prove every group in 0..@count { all[group] == group and all.has(group) }
+  prove every group in @kept { staying.has(group) and set.has(group) }
+  prove every group in own { staying.has(group) and set.has(group) }
+  prove @is_complete(set)
+  prove every group in set { own.has(group) or not @is_free(group, set) }
+  proof subset_is_just_for_changes(self, changes, own, set, subset)
+  subset
 }
 
 // Returns the groups that these changes are in.
 pub fn Groups.holding(self, positions: [Size]) -> List<Size> {
   proved require are_below(positions, @group_of.size)
   claim is_in_order(result, @count) and result.size <= @count
-  claim every group in 0..@count {
-    result.has(group) == any at in positions { @group_of[at] == group }
-  }
+  claim @are_holding(result, positions)
 
-  is_in_set = flags(positions.map(at => @group_of[at]), @count)
-  List<Size>.filled_by(@count, group => group).filter(group => is_in_set[group])
+  numbers = positions.map(at => Int(@group_of[at]))
+  prove every i, at in positions { numbers[i] == @group_of[at] }
+  in_order(numbers, @count)
 }
 
 // Returns the groups of a set that aren't kept, and that no other group in it needs.
@@ -203,8 +212,28 @@ pub fn Groups.without(self, dropped: [Size], set: [Size]) -> List<Size> {
   set.filter(group => not is_dropped[group])
 }
 
+// Returns these positions or groups in ascending order, without repeats.
+pub fn in_order(numbers: [Int], limit: Size) -> List<Size> {
+  proved require every number in numbers { 0 <= number < limit }
+  claim is_in_order(result, limit) and result.size <= limit
+  claim every number in result { numbers.has(number) }
+  claim every number in numbers { result.has(number) }
+
+  var is_given = List.filled(limit, false)
+  for at, number in numbers {
+    invariant is_given.size == limit
+    invariant every other in 0..limit { is_given[other] == numbers[..at].has(other) }
+
+    is_given[number] = true
+  }
+
+  all = List<Size>.filled_by(limit, number => number)
+  prove every number in numbers { all[number] == number and is_given[number] }
+  all.filter(number => is_given[number])
+}
+
 // Returns a flag for each group, which says whether it's in the set.
-pub fn flags(set: [Size], count: Size) -> List<Bool> {
+fn flags(set: [Size], count: Size) -> List<Bool> {
   proved require are_below(set, count)
   claim result.size == count and every group in 0..count { result[group] == set.has(group) }
 
@@ -268,6 +297,15 @@ spec fn are_latest_first(links: [Link], count: Int) -> Bool {
 pub spec fn Groups.are_members(self, positions: [Size], set: [Size]) -> Bool {
   is_in_order(positions, @group_of.size)
     and every at in 0..@group_of.size { positions.has(at) == set.has(@group_of[at]) }
+}
+
+// The set has the group of each of these changes, and no other.
+pub spec fn Groups.are_holding(self, set: [Size], positions: [Size]) -> Bool {
+  are_below(positions, @group_of.size)
+    and (every at in positions { set.has(@group_of[at]) })
+    and every group in set {
+      any at in positions { @group_of[at] == group }
+    }
 }
 
 // The set has the kept groups, and all that its own groups need.

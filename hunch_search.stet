@@ -2,8 +2,10 @@
 // hunch's subset. Otherwise it runs as it would have, and knows nothing of the hunch.
 
 import ./any_search { AnySearch }
-import ./groups { NoSuchPosition }
-import ./search { Trial, Verdict, one_more }
+import ./groups { NoSuchPosition, are_all_inside, is_outside }
+import ./search { Trial, Verdict, is_full_list, is_in_order, is_lone_culprit, one_more }
+import ./sweep { ceil_log2 }
+import ./ties { has_what_it_needs }
 
 pub type HunchSearch {
   pub readonly search: AnySearch,
@@ -13,6 +15,28 @@ pub type HunchSearch {
   // The trials as the caller saw them.
   pub readonly history: ProofOnly<List<Trial>> = proof_only([]),
 }
+  claim if @hunch.size == 0 {
+    @stage is :settled
+  } else {
+    @search.ties().allows(@hunch) and @hunch.size < @search.total()
+  }
+  // The hunch is the first trial, and the search only starts inside it if that fails.
+  claim if @hunch.size > 0 {
+    @stage is :waiting or @history.size > 0 and @history[0].subset == @hunch
+  }
+  claim @has_failed() == (@stage is :judged(:failed))
+  claim if @has_failed() {
+    @search.start() == @hunch
+  } else {
+    is_full_list(@search.start(), @search.total())
+  }
+  claim agrees(@history, @search.history(), @hunch, @stage)
+  // The search isn't waiting for a verdict that's known.
+  claim if @stage is :judged(_) and @search.proposal() is some(subset) { subset != @hunch }
+  // The current set is inside every subset that has failed.
+  claim every trial in @history {
+    if trial.verdict is :failed { is_inside(@search.current(), trial.subset) }
+  }
 
 type Stage =
   // The hunch is the proposal.
@@ -25,6 +49,17 @@ type Stage =
 // Takes a search that has had no trials.
 pub fn HunchSearch.new(take search: AnySearch, suspects: [Int]) -> HunchSearch
     fails NoSuchPosition {
+  spec size = (old search).total()
+
+  proved require search.history().size == 0, is_full_list(search.start(), search.total())
+  claim succeeds == are_all_inside([], suspects, size)
+  claim if fails problem { is_outside(problem, [], suspects, size) }
+  claim if succeeds {
+    identical(result.search, old search) and result.history.size == 0
+  }
+
+  claim if succeeds { result.search.ties().is_hunch_for(suspects, result.hunch) }
+
   if suspects.is_empty() { return HunchSearch.without_hunch(search) }
 
   hunch = search.subset_for(suspects)
@@ -32,16 +67,53 @@ pub fn HunchSearch.new(take search: AnySearch, suspects: [Int]) -> HunchSearch
   HunchSearch { search, hunch, stage: :waiting }
 }
 
-pub fn HunchSearch.without_hunch(take search: AnySearch) -> HunchSearch { HunchSearch { search } }
+pub fn HunchSearch.without_hunch(take search: AnySearch) -> HunchSearch {
+  proved require search.history().size == 0, is_full_list(search.start(), search.total())
 
-pub fn HunchSearch.is_finished(self) -> Bool { @stage is not :waiting and @search.is_finished() }
+  HunchSearch { search }
+}
+
+pub fn HunchSearch.is_finished(self) -> Bool {
+  spec ties = @search.ties()
+
+  claim if result { ties.is_minimal(@search.current(), @history) }
+  claim every culprit in 0..@search.total() {
+    if result and is_lone_culprit(@history, culprit) {
+      ties.is_just_for(culprit, @search.current())
+    }
+  }
+
+  @stage is not :waiting and @search.is_finished()
+}
 
 pub fn HunchSearch.proposal(self) -> List<Size>? {
+  claim (result is none) == @is_finished()
+  claim if result is some(subset) {
+    is_in_order(subset, @search.total())
+      and has_what_it_needs(subset, @search.ties().needs, @search.ties().kept)
+      and is_inside(subset, @search.current())
+      and subset.size < @search.current().size
+      and every trial in @history { trial.subset != subset }
+  }
+
+  claim if @hunch.size > 0 and @history.size == 0 { result is some(subset) and subset == @hunch }
+
+  prove if @stage is :waiting {
+    every position in @hunch { @search.current()[position] == position }
+  }
+
   if @stage is :waiting { @hunch } else { @search.proposal() }
 }
 
 pub fn HunchSearch.report(edit self, verdict: Verdict) {
   require not @is_finished()
+  claim (old self).proposal() is some(subset)
+    and @history == old @history + [Trial { subset, verdict }]
+    and @search.current() == if verdict is :failed { subset } else { (old @search).current() }
+  claim @hunch == old @hunch and @search.total() == (old @search).total()
+  claim identical(@search.ties(), (old @search).ties())
+  claim (@search is :plain(_)) == (old @search is :plain(_))
+  claim terminates
 
   spec subset = @proposal() else []
   @history = proof_only(@history + [Trial { subset, verdict }])
@@ -60,18 +132,63 @@ pub fn HunchSearch.report(edit self, verdict: Verdict) {
 }
 
 pub fn HunchSearch.trials(self) -> Int {
+  claim result == @exact_trials()
+
   counted = @search.trials()
   if @stage is :judged(_) { one_more(counted) } else { counted }
 }
 
 pub fn HunchSearch.unresolved_trials(self) -> Int {
+  claim result == @history.count(trial => trial.verdict is :unresolved)
+
   counted = @search.unresolved_trials()
   if @stage is :judged(:unresolved) { one_more(counted) } else { counted }
 }
 
 // The rest of this file defines terms for the claims.
 
+// The number of trials, which can't overflow here, and its limits.
+pub spec fn HunchSearch.exact_trials(self) -> Int {
+  spec size = @searched_size()
+  spec extra = extra_trials(@hunch)
+
+  claim result == @history.size and result <= size * size + extra
+  claim every culprit in 0..@search.total() {
+    if is_lone_culprit(@history, culprit) {
+      result <= 2 * ceil_log2(size) + extra + if @search is :plain(_) { 1 } else { 3 }
+    }
+  }
+
+  @search.trials() + if @stage is :judged(_) { 1 } else { 0 }
+}
+
 // What a hunch adds to each limit on trials.
 pub spec fn extra_trials(hunch: [Int]) -> Int {
   if hunch.size == 0 { 0 } else { 1 }
+}
+
+pub spec fn HunchSearch.has_failed(self) -> Bool {
+  @hunch.size > 0 and @history.size > 0 and @history[0].verdict is :failed
+}
+
+// The size of the list whose limits on trials apply.
+pub spec fn HunchSearch.searched_size(self) -> Int {
+  if @has_failed() { @hunch.size } else { @search.total() }
+}
+
+pub spec fn is_inside(subset: [Size], set: [Size]) -> Bool {
+  subset.size <= set.size and every position in subset { set.has(position) }
+}
+
+// The caller has seen the search's trials, and the hunch's if the search hasn't counted it.
+spec fn agrees(seen: [Trial], counted: [Trial], hunch: [Size], stage: Stage) -> Bool {
+  match stage {
+    :waiting => seen.size == 0 and counted.size == 0
+    :judged(verdict) => seen == [Trial { subset: hunch, verdict }] + counted
+    :settled => seen.size == counted.size
+      and (every trial in seen { counted.has(trial) })
+      and (every trial in counted { seen.has(trial) })
+      and seen.count(trial => trial.verdict is :unresolved)
+        == counted.count(trial => trial.verdict is :unresolved)
+  }
 }

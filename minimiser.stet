@@ -154,11 +154,13 @@ pub fn minimise_with_needs<T: Copy, E>(
 
   var narrowing = HunchSearch.new(AnySearch.new(items.size, needs, kept), hunch)
   spec first_ties = narrowing.search.ties()
+  spec first_hunch = narrowing.hunch
   while narrowing.proposal() is some(positions) {
-    decreases items.size * items.size + 1 - narrowing.trials()
+    decreases items.size * items.size + 1 - narrowing.exact_trials()
     invariant narrowing.search.total() == items.size
       and identical(narrowing.search.ties(), first_ties)
-    invariant ask.calls.size == narrowing.trials() and ask never failed
+    invariant narrowing.hunch == first_hunch
+    invariant ask.calls.size == narrowing.exact_trials() and ask never failed
     invariant every ask(_, asked, _) returned _ {
       any trial in narrowing.history { trial.subset == asked }
     }

@@ -75,6 +75,20 @@ pub spec fn Ties.is_just_for_all(self, suspects: [Int], set: [Int]) -> Bool {
   }
 }
 
+// The subset is the suspects, the kept changes and all that those need. It's empty instead if there
+// are no suspects, or if that would be the whole list.
+pub spec fn Ties.is_hunch_for(self, suspects: [Int], subset: [Size]) -> Bool {
+  size = @group_of.size
+  if subset.size == 0 {
+    return suspects.size == 0 or @is_just_for_all(suspects, range_list(0, size))
+  }
+
+  suspects.size > 0
+    and subset.size < size
+    and @allows(subset)
+    and @is_just_for_all(suspects, subset)
+}
+
 pub spec fn Ties.are_grouped(self, one: Int, other: Int) -> Bool {
   0 <= one < @group_of.size and 0 <= other < @group_of.size and @group_of[one] == @group_of[other]
 }

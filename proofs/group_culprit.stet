@@ -37,7 +37,8 @@ spec fn is_bisecting_towards(sweep: GroupSweep, culprit: Size) -> Bool {
   }
 }
 
-// A limit on the chunks that are still to be offered, in a list that has `count` groups.
+// A limit on the chunks that are still to be offered, in a search that started with at most `count`
+// groups.
 pub spec fn trials_to_close_in(next: GroupSweep?, culprit: Size, count: Int) -> Int {
   claim result >= 0
 
@@ -65,11 +66,11 @@ spec fn doublings_to_drop(size: Int, stride: Int) -> Int {
   if size <= 0 or stride <= 0 { 0 } else { 1 + doublings_to_drop(size - stride, 2 * stride) }
 }
 
-pub proof fn sweep_starts_closing_in(groups: Groups, left: [Size], culprit: Size) {
-  require is_in_order(left, groups.count), left.size <= groups.count
+pub proof fn sweep_starts_closing_in(groups: Groups, left: [Size], culprit: Size, count: Int) {
+  require is_in_order(left, groups.count), left.size <= groups.count, left.size <= count
   claim is_closing_in(groups, left, GroupSweep.first(groups, left), culprit)
-  claim trials_to_close_in(GroupSweep.first(groups, left), culprit, groups.count)
-    <= 2 * ceil_log2(groups.count) + 3
+  claim trials_to_close_in(GroupSweep.first(groups, left), culprit, count)
+    <= 2 * ceil_log2(count) + 3
 }
 
 // A chunk is dropped just when it doesn't have the culprit. Either way, the end gets closer.
@@ -79,6 +80,7 @@ pub proof fn sweep_keeps_closing_in(
   later: [Size],
   sweep: GroupSweep,
   culprit: Size,
+  count: Int,
 ) {
   spec was_dropped = not sweep.chunk().has(culprit)
   spec remaining = if was_dropped {
@@ -90,19 +92,20 @@ pub proof fn sweep_keeps_closing_in(
   require can_drop_from_back(groups, sweep.ahead, left),
     can_drop_from_back(groups, remaining, later)
   require is_in_order(later, groups.count), later.size <= groups.count
+  require left.size <= count
   require if was_dropped { is_without(later, left, sweep.chunk()) } else { later == left }
   require is_closing_in(groups, left, some(sweep), culprit)
 
   claim is_closing_in(groups, later, sweep.next(groups, later, was_dropped), culprit)
-  claim trials_to_close_in(sweep.next(groups, later, was_dropped), culprit, groups.count)
-    < trials_to_close_in(some(sweep), culprit, groups.count)
+  claim trials_to_close_in(sweep.next(groups, later, was_dropped), culprit, count)
+    < trials_to_close_in(some(sweep), culprit, count)
 
   if sweep.is_repeat {
     repeat_has_one_chunk(groups, left, sweep, culprit)
   } else if was_dropped {
-    drop_closes_in(groups, left, later, sweep, culprit)
+    drop_closes_in(groups, left, later, sweep, culprit, count)
   } else {
-    pass_closes_in(groups, left, sweep, culprit)
+    pass_closes_in(groups, left, sweep, culprit, count)
   }
 }
 
@@ -132,6 +135,7 @@ proof fn drop_closes_in(
   later: [Size],
   sweep: GroupSweep,
   culprit: Size,
+  count: Int,
 ) {
   spec remaining = sweep.ahead[..sweep.ahead.size - sweep.chunk().size]
 
@@ -142,28 +146,34 @@ proof fn drop_closes_in(
   require not sweep.is_repeat, is_closing_in(groups, left, some(sweep), culprit)
 
   claim is_closing_in(groups, later, sweep.next(groups, later, was_dropped: true), culprit)
-  claim trials_to_close_in(sweep.next(groups, later, was_dropped: true), culprit, groups.count)
-    < trials_to_close_in(some(sweep), culprit, groups.count)
+  claim trials_to_close_in(sweep.next(groups, later, was_dropped: true), culprit, count)
+    < trials_to_close_in(some(sweep), culprit, count)
 
   prove has_only_passed_needed(groups, later, remaining, culprit)
 }
 
-proof fn pass_closes_in(groups: Groups, left: [Size], sweep: GroupSweep, culprit: Size) {
+proof fn pass_closes_in(
+  groups: Groups,
+  left: [Size],
+  sweep: GroupSweep,
+  culprit: Size,
+  count: Int,
+) {
   require can_drop_from_back(groups, sweep.ahead, left)
-  require is_in_order(left, groups.count), left.size <= groups.count
+  require is_in_order(left, groups.count), left.size <= groups.count, left.size <= count
   require sweep.chunk().has(culprit)
   require not sweep.is_repeat, is_closing_in(groups, left, some(sweep), culprit)
   claim is_closing_in(groups, left, sweep.next(groups, left, was_dropped: false), culprit)
-  claim trials_to_close_in(sweep.next(groups, left, was_dropped: false), culprit, groups.count)
-    < trials_to_close_in(some(sweep), culprit, groups.count)
+  claim trials_to_close_in(sweep.next(groups, left, was_dropped: false), culprit, count)
+    < trials_to_close_in(some(sweep), culprit, count)
 
   prove sweep.ahead.has(culprit)
 
   if sweep.chunk().size == 1 {
     rest = groups.not_needed_by(sweep.chunk(), sweep.ahead)
     prove has_only_passed_needed(groups, left, rest, culprit)
-    is_shorter(rest, sweep.ahead, groups.count, culprit)
-    doublings_are_few(rest.size, (sweep.stride + 1) / 2, groups.count)
+    is_shorter(rest, left, groups.count, culprit)
+    doublings_are_few(rest.size, (sweep.stride + 1) / 2, count)
   }
 }
 

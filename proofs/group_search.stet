@@ -24,10 +24,11 @@ spec fn is_sound(
   left: [Size],
   needed: [Set<Size>],
   history: [Trial],
+  start: [Size],
 ) -> Bool {
   (if next is some(sweep) { can_drop_from_back(groups, sweep.ahead, left) })
     and cleared_groups_are_needed(groups, left, next, needed)
-    and is_on_course(history, groups, left, next)
+    and is_on_course(history, groups, left, next, start)
 }
 
 spec fn remembers(needed: [Set<Size>], chunk: [Size]) -> Bool {
