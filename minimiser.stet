@@ -8,7 +8,7 @@ must only panic explicitly
 
 import ./any_search { AnySearch }
 import ./groups { are_all_inside, is_outside }
-import ./hunch_search { HunchSearch, extra_trials }
+import ./hunch_search { HunchSearch, extra_trials, is_inside }
 import ./search { Search, did_not_fail, is_full_list, is_in_order, is_lone_culprit }
 import ./sweep { ceil_log2 }
 import ./ties { has_what_it_needs }
@@ -133,6 +133,22 @@ pub fn minimise_with_needs<T: Copy, E>(
     }
   }
 
+  // It's never shown a change outside a subset that it said fails, such as the hunch's.
+  claim before ask(_, positions, _) {
+    every ask(_, earlier, _) returned verdict {
+      if verdict is :failed { is_inside(positions, earlier) }
+    }
+  }
+
+  // It's shown the hunch first, unless that's empty or comes to the whole list.
+  claim before ask(_, positions, _) {
+    any AnySearch.new(_, _, _) returned start {
+      ask.calls.size > 0
+        or start.ties().is_hunch_for(hunch, positions)
+        or start.ties().is_hunch_for(hunch, [])
+    }
+  }
+
   // The result is such a subset too, and can't do without any one of its free groups. A lone
   // culprit is all that's left, apart from what's kept or needed.
   claim if succeeds {
@@ -161,8 +177,8 @@ pub fn minimise_with_needs<T: Copy, E>(
       and identical(narrowing.search.ties(), first_ties)
     invariant narrowing.hunch == first_hunch
     invariant ask.calls.size == narrowing.exact_trials() and ask never failed
-    invariant every ask(_, asked, _) returned _ {
-      any trial in narrowing.history { trial.subset == asked }
+    invariant every ask(_, asked, _) returned verdict {
+      any trial in narrowing.history { trial.subset == asked and trial.verdict == verdict }
     }
 
     invariant every trial in narrowing.history {
@@ -243,6 +259,7 @@ pub fn Minimiser.with_needs(
   claim if succeeds { result.ties().are_for(needs, kept) }
   claim if succeeds and needs.is_empty() and kept.is_empty() { result.is_plain() }
   claim if succeeds and hunch.is_empty() { result.hunch().size == 0 }
+  claim if succeeds { result.ties().is_hunch_for(hunch, result.hunch()) }
 
   size = items.size
   Minimiser { items, narrowing: HunchSearch.new(AnySearch.new(size, needs, kept), hunch) }
@@ -336,6 +353,14 @@ pub fn Minimiser.progress(self) -> Progress {
     }
   }
 
+  // After a hunch that failed, the limits are those for a list of its size.
+  claim if @has_hunch_failed() { result.trials <= 1 + @hunch().size * @hunch().size }
+  claim every culprit in 0..@items.size {
+    if @has_hunch_failed() and is_lone_culprit(@history(), culprit) {
+      result.trials <= 1 + 2 * ceil_log2(@hunch().size) + if @is_plain() { 1 } else { 3 }
+    }
+  }
+
   Progress {
     total: @items.size,
     remaining: @narrowing.search.current().size,
@@ -364,6 +389,13 @@ pub fn Minimiser.proposal_positions(self) -> List<Size>? {
     every trial in @history() { trial.subset != subset }
   }
 
+  // A hunch comes first, and once it has failed, nothing outside it is proposed.
+  claim if @hunch().size > 0 and @history().size == 0 {
+    result is some(subset) and subset == @hunch()
+  }
+
+  claim if @has_hunch_failed() and result is some(subset) { is_inside(subset, @hunch()) }
+
   @narrowing.proposal()
 }
 
@@ -380,6 +412,9 @@ pub fn Minimiser.current_positions(self) -> [Size] {
   claim every trial in @history() {
     if trial.verdict is :failed { result.size <= trial.subset.size }
   }
+
+  // It has nothing from outside a hunch that failed.
+  claim if @has_hunch_failed() { is_inside(result, @hunch()) }
 
   @narrowing.search.current()
 }
@@ -428,6 +463,9 @@ pub spec fn Minimiser.ties(self) -> Ties { @narrowing.search.ties() }
 
 // The positions that the hunch came to, or an empty list if it's as if there were no hunch.
 pub spec fn Minimiser.hunch(self) -> [Size] { @narrowing.hunch }
+
+// There's a hunch, and the first verdict was `:failed`.
+pub spec fn Minimiser.has_hunch_failed(self) -> Bool { @narrowing.has_failed() }
 
 // No change is kept, or needs another. So each is a free group by itself.
 pub spec fn Minimiser.is_plain(self) -> Bool { @narrowing.search is :plain(_) }
