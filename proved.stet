@@ -1,6 +1,8 @@
 // This file is only here for its proofs. It has no "pub module" line, so users can't import it.
 import graph
+import ./any_search { AnySearch }
 import ./groups
+import ./hunch_search { HunchSearch }
 import ./minimiser { Minimiser, Need, Verdict, is_picked, minimise, minimise_with_needs }
 import ./search { is_in_order, one_more }
 import ./sweep { ceil_log2 }
@@ -16,7 +18,7 @@ pub fn minimise_with_any_judge(
   minimise(items, subset => look_up(subset, failing, passing))
 }
 
-fn look_up(subset: [Int], failing: [List<Int>], passing: [List<Int>]) -> Verdict {
+fn look_up<T: Equal>(subset: [T], failing: [List<T>], passing: [List<T>]) -> Verdict {
   if failing.any(known => known == subset) { return :failed }
   if passing.any(known => known == subset) { :passed } else { :unresolved }
 }
@@ -128,7 +130,12 @@ pub fn minimise_with_watched_judge(items: [Int]) -> List<Int> {
   left
 }
 
-pub fn minimise_needs_with_watched_judge(items: [Int], needs: [Need], kept: [Int]) -> List<Int> {
+pub fn minimise_needs_with_watched_judge(
+  items: [Int],
+  needs: [Need],
+  kept: [Int],
+  hunch: [Int],
+) -> List<Int> {
   // The judge is called once in each `ask`, and nowhere else.
   claim before Judge.verdict_on(_) { Judge.verdict_on.calls.size == minimiser.ask.calls.size }
   claim if succeeds { Judge.verdict_on.calls.size == minimiser.ask.calls.size }
@@ -151,7 +158,55 @@ pub fn minimise_needs_with_watched_judge(items: [Int], needs: [Need], kept: [Int
     graph.components_of,
   ]
 
-  minimise_with_needs(items, subset => Judge.verdict_on(subset), needs, kept)
+  minimise_with_needs(items, subset => Judge.verdict_on(subset), needs, kept, hunch)
+}
+
+// Runs a search with a wrong hunch beside one with none, for any repeatable judge. Each is only
+// ever given that judge's verdict on its own proposal. Returns the two once the first has finished,
+// or none if the hunch isn't a wrong one.
+pub fn search_beside_no_hunch(
+  size: Size,
+  needs: [Need],
+  kept: [Int],
+  suspects: [Int],
+  failing: [List<Size>],
+  passing: [List<Size>],
+) -> (HunchSearch, AnySearch)? {
+  // They end with the same set, and the hunch has cost at most one trial.
+  claim if succeeds and result is some((wrong, usual)) {
+    wrong.is_finished()
+      and usual.is_finished()
+      and wrong.search.current() == usual.current()
+      and wrong.history.size <= usual.history().size + 1
+  }
+
+  var usual = AnySearch.new(size, needs, kept)
+  var wrong = HunchSearch.new(usual, suspects)
+  if wrong.hunch.is_empty() or look_up(wrong.hunch, failing, passing) is :failed { return none }
+
+  spec hunch = wrong.hunch
+  while wrong.proposal() is some(subset) {
+    invariant wrong.hunch == hunch and identical(wrong.search, usual)
+    invariant if wrong.history.size > 0 {
+      wrong.history[0].verdict == look_up(hunch, failing, passing)
+    }
+
+    if wrong.trials() > 0 and usual.proposal() is some(own) {
+      prove own == subset
+      usual = usual.after(look_up(own, failing, passing))
+    }
+
+    wrong.report(look_up(subset, failing, passing))
+    prove not wrong.has_failed()
+
+    // The search with no hunch may be asked about the hunch's subset, where the other isn't.
+    if usual.trials() < wrong.search.trials() and usual.proposal() is some(own) {
+      prove own == hunch
+      usual = usual.after(look_up(own, failing, passing))
+    }
+  }
+
+  (wrong, usual)
 }
 
 // A judge that fails a subset just when it has the culprit.
