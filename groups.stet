@@ -130,14 +130,16 @@ pub fn Groups.with_all_needed(self, changes: [Size]) -> List<Size> {
   claim result.size <= @group_of.size
 
   all = List<Size>.filled_by(@count, group => group)
-  staying = @kept + @holding(changes)
+  own = @holding(changes)
+  var staying = copy own
+  staying.extend(@kept)
+  proof both_are_in_sum(own, @kept, staying)
+
   unneeded = @not_needed_by(staying, all)
   set = @without(unneeded, all)
   subset = @members(set)
-  spec own = @holding(changes)
   prove every group in 0..@count { all[group] == group and all.has(group) }
-  prove every group in @kept { staying.has(group) and set.has(group) }
-  prove every group in own { staying.has(group) and set.has(group) }
+  prove every group in staying { set.has(group) }
   prove @is_complete(set)
   prove every group in set { own.has(group) or not @is_free(group, set) }
   proof subset_is_just_for_changes(self, changes, own, set, subset)

@@ -17,6 +17,13 @@ pub proof fn members_of_free_groups_are_free(
   claim groups.ties().is_free(change, positions) == groups.is_free(groups.group_of[change], set)
 }
 
+proof fn both_are_in_sum(first: [Size], second: [Size], sum: [Size]) {
+  require sum == first + second
+  claim every group in first { sum.has(group) }
+  claim every group in second { sum.has(group) }
+  claim every group in sum { first.has(group) or second.has(group) }
+}
+
 // If a complete set has no free group but these changes' own, its members are just those changes,
 // the kept ones and all that they need.
 proof fn subset_is_just_for_changes(
