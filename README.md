@@ -41,7 +41,7 @@ fn narrow_down(take edits: List<Text>, max_trials: Int) -> List<Text> {
 | Call | What it does |
 |-|-|
 | `Minimiser.new(items)` | Starts a search. It trusts that the full list fails, and never proposes it. |
-| `Minimiser.with_needs(items, needs, kept)` | Starts one that knows which changes need which. See below. |
+| `Minimiser.with_needs(items, needs, kept, hunch)` | Starts one that knows which changes need which, or that tries your hunch first. See below. |
 | `proposal()` | Returns the subset to try, or none at the end. It stays the same until you report. |
 | `report(verdict)` | Takes the verdict on that subset, and moves on. Call it once for each proposal, since a second call counts as the verdict on the next one. It panics if the search has finished. |
 | `current()` | Returns the smallest set that has failed so far. |
@@ -53,7 +53,7 @@ fn narrow_down(take edits: List<Text>, max_trials: Int) -> List<Text> {
 demo/main.stet is a whole program, which finds the 3 records in 1,000 that crash an importer, in 53 trials.
 
 ## Saying which changes need which
-If you know that one change doesn't build without another, or that a header has to stay, say so, and no trial is spent on a subset that can't work. `minimise_with_needs` and `Minimiser.with_needs` take two more lists, and you can leave out either:
+If you know that one change doesn't build without another, or that a header has to stay, say so, and no trial is spent on a subset that can't work. `minimise_with_needs` and `Minimiser.with_needs` take these two lists, and you can leave out either:
 - `needs` has pairs of positions, counted from 0, where the first change needs the second. Either may come first in the list, and needs may form circles. A repeated need, or a change that needs itself, makes no difference.
 - `kept` has the positions of changes that must be in every subset.
 
@@ -79,13 +79,37 @@ fn explain_failure() {
 
 Every proposal, and the current set, has the kept changes and everything that its changes need, in the original order. Changes that need each other, directly or through others, form a *group*, and any other change is a group by itself. A group is *free* in a set if none of its changes is kept, and no other change in that set needs one of them. The search ends once it has tried dropping each single free group of the current set, with no failure. The rest of the result is only there because it's kept or needed, so look at `free()` first. Progress still counts changes, and not groups.
 
-- **Trials.** A lone culprit among n changes takes at most 2⌈log₂ n⌉ + 3, whatever the needs and the list's order. The result is that change, the kept ones and all that those need. No search takes more than n².
+- **Trials.** A lone culprit among n changes takes at most 2⌈log₂ n⌉ + 3, whatever the needs and the list's order. The result is that change, the kept ones and all that those need. No search takes more than n². A hunch may add one to each.
 - **Time.** Each trial goes through the changes and the needs. With one culprit and a quick judge, 100,000 changes and 200,000 needs take about a tenth of a second.
 - **Memory.** It grows with the changes and the needs, and not with the trials. On top of a plain search's, allow about 60 bytes for each change, 16 for each need (35 while it starts), and 250 for each free group of the result. A whole program with a million changes and two million needs peaked at 130 MB.
 - **Give all the needs that you know.** This search splits the list in other places than the plain one does. So changes that only work together, and that it hasn't been told about, may be left in a result where the plain search happened to drop them.
 
+## Trying your hunch first
+If you have an idea of where the trouble is, give the same two calls a `hunch`, with or without needs. It has the positions that you suspect, counted from 0, and their order and any repeats make no difference. The first proposal is then the suspects, the kept changes and all that those need, in the original order.
+
+```stet
+fn follow_hunch() {
+  changes: List<Text> = ["fix typo", "add cache", "rename", "use cache", "reuse keys", "tidy"]
+
+  // The trouble is probably with the cache.
+  var search = Minimiser.with_needs(changes, hunch: [1, 3, 4])
+  if search.proposal() is some(suspects) { search.report(try_edits(suspects)) }
+  Console.print("{search.progress()}")  // Prints "3 of 6 left after 1 trial"
+
+  // A wrong hunch costs one trial at most, and the result is the same as without it.
+  left = minimise_with_needs(changes, try_edits, hunch: [0, 2])
+  Console.print(left.join(", "))  // Prints "add cache, use cache, reuse keys"
+}
+```
+
+- **If that trial fails,** it becomes the current set, and you're never shown a change outside it. The rest of the search keeps to the limits on trials for a list of that size. So one culprit among 8 suspects takes at most 8 trials in all, with no needs and nothing kept, however long the list is.
+- **If it passes or is unresolved,** the hunch was *wrong*, and you get the same proposals as with no hunch, in the same order. If one of those is the hunch's own subset, you aren't asked again, and your first verdict stands.
+- **If you name no suspects,** or their subset is the whole list, it's as if you gave no hunch.
+
+That trial counts in progress like any other, and may add one to each limit on trials. Progress still gives the full list's size, and positions are still those in the full list. A suspect outside the list is refused with `NoSuchPosition`, looking at the needs and the kept positions first.
+
 ## What to expect
-With no needs and nothing kept, it tries dropping halves, then quarters, and so on down to single items, from the back of the list to the front. A lone culprit among n items takes at most 2⌈log₂ n⌉ + 1 trials, if every subset can be judged. That's 41 for a million. The worst case is quadratic. Each trial copies its subset, and the search's own memory grows only with n, since it remembers verdicts as ranges and not as subsets.
+With no needs, nothing kept and no hunch, it tries dropping halves, then quarters, and so on down to single items, from the back of the list to the front. A lone culprit among n items takes at most 2⌈log₂ n⌉ + 1 trials, if every subset can be judged. That's 41 for a million. The worst case is quadratic. Each trial copies its subset, and the search's own memory grows only with n, since it remembers verdicts as ranges and not as subsets.
 
 If changes build on each other, give their needs, or else list them oldest first, which is the opposite of `git log`. Take 1,000 edits that alternate between two files, where each only applies on top of its file's earlier ones. Narrowing them down to one file's 500 takes about 2,500 trials in that order, and about 376,000 in the other. With their needs, it takes at most 23 in either.
 
@@ -94,7 +118,7 @@ Dropping any one free group of the result gave a pass, or couldn't be judged. A 
 Getting the whole list back doesn't show that every item is to blame. That also happens if no subset could be judged, or if the failure never showed at all. So try the full list with your judge first, and have the judge `fail` if its own tools break, instead of answering `:unresolved`.
 
 ## What's proved
-For a `Minimiser`, whatever its needs, and whatever verdicts it's given:
+For a `Minimiser`, whatever its needs and its hunch, and whatever verdicts it's given:
 - Each proposal, and the current set, is made of the list's items in their original order, with no position repeated.
 - Each proposal, and the current set, has the kept changes and everything that its changes need.
 - Each proposal is the current set without one or more of its items, so it's never the full list.
@@ -103,6 +127,9 @@ For a `Minimiser`, whatever its needs, and whatever verdicts it's given:
 - No set of positions is proposed again after its verdict.
 - A list of n items takes at most n² trials.
 - If a subset is reported to fail just when it has one particular item, the search takes at most 2⌈log₂ n⌉ + 3 trials. It ends with that item, and with no free group but that item's. With no needs and nothing kept, it takes at most 2⌈log₂ n⌉ + 1, and ends with that item alone.
+- A hunch adds at most one trial to each of those limits. If it fails, the rest of the search keeps to the limits for a list of its subset's size.
+- With a hunch, the first proposal has the suspects, and no free group but theirs. That trial is only left out if there are no suspects, or if the full list has no other free group.
+- Once a hunch has failed, no proposal or current set has a change outside its subset.
 - `with_needs` fails just when a position is outside the list, and names such a position.
 - `report` never loops forever. `Minimiser.new` never panics, and nor does any call on a search that has started, unless you report after the end.
 - In `progress()`, `total` and `remaining` are the sizes of the list and of the current set, `trials` counts the verdicts, and `unresolved` counts those that were `:unresolved`.
@@ -124,11 +151,16 @@ For `minimise_with_needs`, whatever its judge answers:
 - The result is the full list or a subset that the judge said fails. The judge has been asked about the result without each single free group, and said that none of those fail. Finding the groups is only tested.
 - The judge is never asked about the same set of positions twice. It's called at most n² times, and the call ends if the judge's calls do.
 - If the judge fails a subset just when it has one particular item, the result has that item and no free group but that item's, after at most 2⌈log₂ n⌉ + 3 calls.
+- A hunch adds at most one call to each of those limits. The first subset has the suspects and no free group but theirs, unless there are no suspects or the full list has no other free group.
+- The judge is never shown a change outside a subset that it said fails, such as the hunch's.
 - It fails just when the judge does or a position is outside the list, and in that last case the judge is never called.
 - Once the groups have been found, it panics only if the judge does.
 
+For the search that's inside both a `Minimiser` and `minimise_with_needs`, with any repeatable judge:
+- A wrong hunch ends with the same set as no hunch, after at most one more trial.
+
 ### Where the proofs stop
-- The groups are found by Stet's `graph` library, before any trial. It panics on more than 2^30 changes or needs, and isn't proved never to panic otherwise. That every group has a change, and comes after all those that it needs, is checked on every call. That a group only has changes that need each other is tested against a slow model.
+- The groups are found by Stet's `graph` library, before any trial. It may panic on more than 2^30 changes or needs, and isn't proved never to panic otherwise. That every group has a change, and comes after all those that it needs, is checked on every call. That a group only has changes that need each other is tested against a slow model.
 - The search only handles positions, so its proofs hold for any type of item. The step from positions to items is proved for Int and, apart from a whole search and `free()`, for Text. A whole search's own loop, and that nothing panics, are proved for Int.
 - Equal items count as different changes, so a list with duplicates can be shown subsets that look alike. If those trials are costly, have your judge remember its answers. If the list has copies of a lone culprit, the limit on its trials is tested but not proved.
 - The claims about what a judge is asked assume that it doesn't run a whole search itself. One that calls `minimise` is only tested.
@@ -141,5 +173,6 @@ For `minimise_with_needs`, whatever its judge answers:
 ### What's only tested or checked
 - The progress line's wording, that an unresolved trial steers the search as a pass does, that the search remembers at most 3n ranges, and the trial counts for several culprits or for changes that build on each other are only tested.
 - With needs, these are only tested: that a list with no free group is finished from the start, that repeated needs make no difference, that memory stays linear, and which position a whole search names when it refuses one.
-- test/readme.sh adds the package to a new project, and runs this page's examples there. test/importer.sh proves, builds and runs a program that has other item types and judges, a list of a million items, and one of 100,000 with 200,000 needs, which it times. `stet test --scripts` runs both.
+- With a hunch, these are only tested: that the proposals after a wrong one are the usual ones in the usual order, which position is named if several are outside the list, and that a whole search asks just what a `Minimiser` would, which gives it the lower limits too.
+- test/readme.sh adds the package to a new project, and runs this page's examples there. test/importer.sh proves, builds and runs a program that has other item types and judges, a list of a million items, and one of 100,000 with 200,000 needs, which it times. It runs both sizes with hunches too. `stet test --scripts` runs both.
 - The rule against reporting after the end is checked on every call.

@@ -63,6 +63,12 @@ fn narrow_a_million(culprit: Int) -> (List<Int>, Progress) {
   (search.current(), search.progress())
 }
 
+fn narrow_a_million_by_hunch(culprit: Int, hunch: [Int]) -> Text {
+  var search = Minimiser.with_needs(List<Int>.filled_by(1_000_000, item => item), [], [], hunch)
+  while search.proposal() is some(subset) { search.report(fails_if(subset.has(culprit))) }
+  "{search.current()}: {search.progress()}"
+}
+
 // The caller can tell a position that's refused from its judge's own failure.
 fn narrow_tied_patches(need: Need, max_trials: Int) -> Text {
   patches = List.filled_by(4, at => Patch { file: "f{at}", weight: F64(at) })
@@ -82,11 +88,12 @@ fn narrow_tied_patches(need: Need, max_trials: Int) -> Text {
 }
 
 // Each change needs the next two in one direction, as far as there are any.
-fn narrow_a_chain(direction: Int, culprit: Int) -> Text {
+fn narrow_a_chain(direction: Int, culprit: Int, hunch: [Int] = []) -> Text {
   started = Clock.monotonic()
   changes = List<Int>.filled_by(100_000, change => change)
   needs = changes.flat_map(at => [(at, at + direction), (at, at + 2 * direction)])
-  var search = Minimiser.with_needs(changes, needs.filter(need => 0 <= need.1 < changes.size))
+  inside = needs.filter(need => 0 <= need.1 < changes.size)
+  var search = Minimiser.with_needs(changes, inside, [], hunch)
   while search.proposal() is some(subset) { search.report(fails_if(subset.has(culprit))) }
   free = search.free()
   if Clock.monotonic() - started >= 10s { return "too slow" }
@@ -105,6 +112,10 @@ fn main() {
   Console.print(narrow_tied_patches((2, 4), 100))
   Console.print(narrow_a_chain(-1, 61_803))
   Console.print(narrow_a_chain(1, 3))
+  Console.print(narrow_a_million_by_hunch(999_999, List<Int>.filled_by(8, at => 999_999 - at)))
+  Console.print(narrow_a_million_by_hunch(999_999, List<Int>.filled_by(499_999, at => 2 * at)))
+  Console.print(narrow_a_chain(-1, 61_803, hunch: [70_000]))
+  Console.print(narrow_a_chain(-1, 61_803, hunch: [7]))
 }
 END
 
@@ -119,6 +130,10 @@ out of time
 there's no position 4 in a list of size 4
 [61803]: 61804 of 100000 left after 17 trials
 [3]: 99997 of 100000 left after 17 trials
+[999999]: 1 of 1000000 left after 8 trials
+[999999]: 1 of 1000000 left after 42 trials
+[61803]: 61804 of 100000 left after 17 trials
+[61803]: 61804 of 100000 left after 18 trials
 END
 
 # The package's claims have to be provable without proofs/found, which `stet add` leaves behind.

@@ -8,16 +8,18 @@ readme=$package/README.md
 work=$(mktemp -d)
 trap 'rm -rf "$work"' EXIT
 
-# Prints the part of README.md that the pattern's group matches, and fails if there's none.
+# Prints the part of README.md that the pattern's group matches, and fails if there's none. A second
+# argument names the example's function to look in.
 from_readme() {
-  sed -n "s|.*$1.*|\\1|p" "$readme" | grep . || { echo "README.md no longer has $1" >&2; exit 1; }
+  sed -n "${2:+/^fn $2(/,/^\}/}s|.*$1.*|\\1|p" "$readme" | grep . || { echo "README.md no longer has $1" >&2; exit 1; }
 }
 
 name=$(from_readme '`stet add PATH/TO/THIS/FOLDER \([^`]*\)`')
 printed=$(from_readme 'Console\.print(minimise(.*)  // \(.*\)')
 logged=$(from_readme 'Log\.line(.*)  // Such as "\(.*\)"')
 edits=$(from_readme 'edits: List<Text> = \(\[.*\]\)')
-explained=$(from_readme 'Console\.print(.*)  // Prints \(".*"\)' | paste -sd,)
+explained=$(from_readme 'Console\.print(.*)  // Prints \(".*"\)' explain_failure | paste -sd,)
+followed=$(from_readme 'Console\.print(.*)  // Prints \(".*"\)' follow_hunch | paste -sd,)
 
 stet new "$work/reader" tool empty
 cd "$work/reader"
@@ -49,6 +51,12 @@ test "the example with needs prints what its comments say" {
   var stdout = FakeStdout.new()
   with Console = edit stdout { explain_failure() }
   expect stdout.out.utf8_lossy().lines() == [$explained]
+}
+
+test "the example with a hunch prints what its comments say" {
+  var stdout = FakeStdout.new()
+  with Console = edit stdout { follow_hunch() }
+  expect stdout.out.utf8_lossy().lines() == [$followed]
 }
 END
 
