@@ -63,7 +63,6 @@ pub fn GroupSearch.new(take groups: Groups) -> GroupSearch {
   current = groups.members(left)
   sweep = GroupSweep.first(groups, left)
   prove every group in 0..groups.count { left[group] == group and left.has(group) }
-  prove is_full_list(current, groups.group_of.size)
   proof search_starts_on_course(groups, left, current)
   GroupSearch { groups, start: proof_only(current), current, left, sweep }
 }
@@ -79,6 +78,8 @@ pub fn GroupSearch.start_inside(edit self, subset: [Size]) {
   @current = subset
   @left = @groups.holding(subset)
   @sweep = GroupSweep.first(@groups, @left)
+
+  // The subset is made of whole groups, so the limits on groups are limits on its size too.
   proof allowed_subset_is_complete(@groups, subset, @left)
   proof groups_are_no_more_than_members(@groups, @left, subset)
   proof search_starts_on_course(@groups, @left, subset)

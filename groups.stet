@@ -104,6 +104,7 @@ fn links_between(group_of: [Size], needs: [Need], count: Size) -> List<Link> {
 
   var links = List<Link>()
   for at, need in needs {
+    // The links so far are those of the needs so far.
     invariant are_links_for(links, needs[..at], group_of)
 
     (from, to) = (group_of[need.0], group_of[need.1])
@@ -138,6 +139,8 @@ pub fn Groups.with_all_needed(self, changes: [Size]) -> List<Size> {
   unneeded = @not_needed_by(staying, all)
   set = @without(unneeded, all)
   subset = @members(set)
+
+  // The set has all that it needs, and only the changes' own groups can be free in it.
   prove every group in 0..@count { all[group] == group and all.has(group) }
   prove every group in staying { set.has(group) }
   prove @is_complete(set)
@@ -153,7 +156,6 @@ pub fn Groups.holding(self, positions: [Size]) -> List<Size> {
   claim @are_holding(result, positions)
 
   numbers = positions.map(at => Int(@group_of[at]))
-  prove every i, at in positions { numbers[i] == @group_of[at] }
   in_order(numbers, @count)
 }
 
@@ -192,6 +194,7 @@ pub fn Groups.not_needed_by(self, staying: [Size], set: [Size]) -> List<Size> {
   is_in_set = flags(set, @count)
   var is_held = flags(staying, @count)
   for at, link in @links {
+    // Each group has a flag, and one that's set stays set.
     invariant is_held.size == @count
     invariant every group in staying { is_held[group] }
 
@@ -223,7 +226,6 @@ pub fn in_order(numbers: [Int], limit: Size) -> List<Size> {
 
   var is_given = List.filled(limit, false)
   for at, number in numbers {
-    invariant is_given.size == limit
     invariant every other in 0..limit { is_given[other] == numbers[..at].has(other) }
 
     is_given[number] = true

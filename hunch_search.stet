@@ -98,6 +98,7 @@ pub fn HunchSearch.proposal(self) -> List<Size>? {
 
   claim if @hunch.size > 0 and @history.size == 0 { result is some(subset) and subset == @hunch }
 
+  // While the hunch waits, the current set is the full list.
   prove if @stage is :waiting {
     every position in @hunch { @search.current()[position] == position }
   }

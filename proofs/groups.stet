@@ -38,7 +38,6 @@ proof fn subset_is_just_for_changes(
   require every group in set { own.has(group) or not groups.is_free(group, set) }
   claim groups.ties().allows(subset) and groups.ties().is_just_for_all(changes, subset)
 
-  members_have_what_they_need(groups, set, subset)
   prove every change in subset {
     if groups.ties().is_free(change, subset) {
       any suspect in changes { groups.ties().are_grouped(change, suspect) }
@@ -52,8 +51,6 @@ proof fn subset_is_just_for_changes(
 pub proof fn allowed_subset_is_complete(groups: Groups, positions: [Size], set: [Size]) {
   require groups.ties().allows(positions), groups.are_holding(set, positions)
   claim groups.are_members(positions, set) and groups.is_complete(set)
-
-  prove groups.are_members(positions, set)
 }
 
 // Each group has a change of its own.
