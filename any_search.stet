@@ -164,10 +164,3 @@ pub spec fn AnySearch.ties(self) -> Ties {
     :grouped(search) => search.groups.ties()
   }
 }
-
-// The search as it will be after this verdict.
-pub fn AnySearch.after(self, verdict: Verdict) -> AnySearch {
-  var later = copy self
-  if not later.is_finished() { later.report(verdict) }
-  later
-}

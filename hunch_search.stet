@@ -116,18 +116,6 @@ pub fn HunchSearch.report(edit self, verdict: Verdict) {
   claim (@search is :plain(_)) == (old @search is :plain(_))
   claim terminates
 
-  // Unless the hunch has failed, the search only moves on by verdicts on its own proposals. With no
-  // hunch, that's all that happens.
-  spec next = if (old self).is_waiting() { old @search } else { (old @search).after(verdict) }
-
-  claim if not @has_failed() {
-    identical(@search, next)
-      or @hunch.size > 0
-        and next.proposal() is some(known)
-        and known == @hunch
-        and identical(@search, next.after(@history[0].verdict))
-  }
-
   spec subset = @proposal() else []
   @history = proof_only(@history + [Trial { subset, verdict }])
   if @stage is :waiting {
@@ -179,8 +167,6 @@ pub spec fn HunchSearch.exact_trials(self) -> Int {
 pub spec fn extra_trials(hunch: [Int]) -> Int {
   if hunch.size == 0 { 0 } else { 1 }
 }
-
-pub spec fn HunchSearch.is_waiting(self) -> Bool { @hunch.size > 0 and @history.size == 0 }
 
 pub spec fn HunchSearch.has_failed(self) -> Bool {
   @hunch.size > 0 and @history.size > 0 and @history[0].verdict is :failed

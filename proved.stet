@@ -193,20 +193,46 @@ pub fn search_beside_no_hunch(
 
     if wrong.trials() > 0 and usual.proposal() is some(own) {
       prove own == subset
-      usual = usual.after(look_up(own, failing, passing))
+      usual = after_verdict(usual, look_up(own, failing, passing))
     }
 
-    wrong.report(look_up(subset, failing, passing))
+    report_to(edit wrong, look_up(subset, failing, passing))
     prove not wrong.has_failed()
 
     // The search with no hunch may be asked about the hunch's subset, where the other isn't.
     if usual.trials() < wrong.search.trials() and usual.proposal() is some(own) {
       prove own == hunch
-      usual = usual.after(look_up(own, failing, passing))
+      usual = after_verdict(usual, look_up(own, failing, passing))
     }
   }
 
   (wrong, usual)
+}
+
+// Unless its hunch has failed, a search only moves on by verdicts on its own proposals. With no
+// hunch, that's all that happens. This claim isn't on `report`, where every importer would prove
+// it.
+fn report_to(edit narrowing: HunchSearch, verdict: Verdict) {
+  spec earlier = old narrowing
+  spec is_waiting = earlier.hunch.size > 0 and earlier.history.size == 0
+  spec next = if is_waiting { earlier.search } else { after_verdict(earlier.search, verdict) }
+
+  require not narrowing.is_finished()
+  claim if not narrowing.has_failed() {
+    identical(narrowing.search, next)
+      or earlier.hunch.size > 0
+        and next.proposal() is some(known)
+        and known == earlier.hunch
+        and identical(narrowing.search, after_verdict(next, narrowing.history[0].verdict))
+  }
+
+  narrowing.report(verdict)
+}
+
+fn after_verdict(search: AnySearch, verdict: Verdict) -> AnySearch {
+  var later = copy search
+  if not later.is_finished() { later.report(verdict) }
+  later
 }
 
 // A judge that fails a subset just when it has the culprit.
