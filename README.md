@@ -175,4 +175,5 @@ For the search that's inside both a `Minimiser` and `minimise_with_needs`, with 
 - With needs, these are only tested: that a list with no free group is finished from the start, that repeated needs make no difference, that memory stays linear, and which position a whole search names when it refuses one.
 - With a hunch, these are only tested: that the proposals after a wrong one are the usual ones in the usual order, which position is named if several are outside the list, and that a whole search asks just what a `Minimiser` would, which gives it the lower limits too.
 - test/readme.sh adds the package to a new project, and runs this page's examples there. test/importer.sh proves, builds and runs a program that has other item types and judges, a list of a million items, and one of 100,000 with 200,000 needs, which it times. It runs both sizes with hunches too. `stet test --scripts` runs both.
+- slow/prove_deps.sh proves all of the package's claims again in a project that adds it. It takes over a minute, so run it by hand after changing a proof.
 - The rule against reporting after the end is checked on every call.

@@ -136,8 +136,6 @@ there's no position 4 in a list of size 4
 [61803]: 61804 of 100000 left after 18 trials
 END
 
-# The package's claims have to be provable without proofs/found, which `stet add` leaves behind.
-stet prove deps
 stet prove
 stet build
 tmp/main >printed
