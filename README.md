@@ -118,49 +118,39 @@ Dropping any one free group of the result gave a pass, or couldn't be judged. A 
 Getting the whole list back doesn't show that every item is to blame. That also happens if no subset could be judged, or if the failure never showed at all. So try the full list with your judge first, and have the judge `fail` if its own tools break, instead of answering `:unresolved`.
 
 ## What's proved
-For a `Minimiser`, whatever its needs and its hunch, and whatever verdicts it's given:
-- Each proposal, and the current set, is made of the list's items in their original order, with no position repeated.
-- Each proposal, and the current set, has the kept changes and everything that its changes need.
+These rules are proved for a `Minimiser` and for a whole search, whatever the needs, the hunch and your verdicts. "Where the proofs stop", below, has the gaps that they share.
+- Each proposal, and the result, is made of your items in their original order, with no position repeated. It has the kept changes, and everything that its changes need.
+- You're never asked about the same set of positions twice.
+- The result is the full list, or a subset that you said fails.
+- By the end, you've been asked about the result without each one of its free groups, and said that none of those fail. With no needs and nothing kept, that's each single item.
+- A list of n items takes at most n² trials, or one more with a hunch.
+- If a subset fails just when it has one particular item, the result is that item, the kept ones and all that those need. That takes at most 2⌈log₂ n⌉ + 3 trials, or one more with a hunch.
+- With a hunch, the first proposal is the suspects, the kept changes and all that those need, unless there are no suspects or that's the whole list.
+- Once a hunch has failed, you're never shown a change outside its subset.
+- If your verdicts are repeatable, a wrong hunch gives the same result as no hunch, and costs at most one more trial.
+- A search is refused just when a position is outside the list, and before any trial.
+- Once a search has started, the package never panics, unless you report after the end. `minimise` and `Minimiser.new` don't panic while starting either.
+
+For a `Minimiser`, these are proved too:
+- Whenever you stop, the current set keeps the rules above on order, needs and a failed hunch. It's the full list or a subset that you said fails, and nothing smaller has failed.
 - Each proposal is the current set without one or more of its items, so it's never the full list.
-- The current set is always the full list or a subset that was reported to fail, and nothing smaller has been reported to fail.
-- When it has finished, dropping each single free group of the current set has been proposed, and was reported to pass or to be unresolved. `free()` has just the changes in those groups. Finding the groups is only tested, but with no needs and nothing kept, this is proved of each single item.
-- No set of positions is proposed again after its verdict.
-- A list of n items takes at most n² trials.
-- If a subset is reported to fail just when it has one particular item, the search takes at most 2⌈log₂ n⌉ + 3 trials. It ends with that item, and with no free group but that item's. With no needs and nothing kept, it takes at most 2⌈log₂ n⌉ + 1, and ends with that item alone.
-- A hunch adds at most one trial to each of those limits. If it fails, the rest of the search keeps to the limits for a list of its subset's size.
-- With a hunch, the first proposal has the suspects, and no free group but theirs. That trial is only left out if there are no suspects, or if the full list has no other free group.
-- Once a hunch has failed, no proposal or current set has a change outside its subset.
-- `with_needs` fails just when a position is outside the list, and names such a position.
-- `report` never loops forever. `Minimiser.new` never panics, and nor does any call on a search that has started, unless you report after the end.
+- With no needs and nothing kept, a lone culprit takes at most 2⌈log₂ n⌉ + 1 trials, or one more with a hunch.
+- After a hunch that fails, the rest of the search keeps to the limits for a list of that subset's size.
+- `free()` has just the changes in the current set's free groups.
 - In `progress()`, `total` and `remaining` are the sizes of the list and of the current set, `trials` counts the verdicts, and `unresolved` counts those that were `:unresolved`.
+- A refusal names a position that you gave, and that's outside the list.
+- `report` never loops forever.
 
-For `minimise`, whatever its judge answers:
-- The result, and each subset that the judge is shown, is made of the list's items in their original order.
-- The result is the full list or a subset that the judge said fails. The judge has been asked about the result without each single item, and said that none of those fail.
-- The judge is never asked about the same set of positions twice. So if the items all differ, it never sees the same subset twice.
-- The judge is called at most n² times, and the call ends if the judge's calls do.
-- If the judge fails a subset just when it has one particular item, the result is that item alone, after at most 2⌈log₂ n⌉ + 1 calls.
-- It fails only if the judge does, and then asks nothing more. It panics only if the judge does.
-
-For `minimise`, with any repeatable judge that only looks at the subset:
-- If the full list fails, so does the result.
-- The result doesn't fail without any one of its items.
-
-For `minimise_with_needs`, whatever its judge answers:
-- The result, and each subset that the judge is shown, is made of the list's items in their original order, and has the kept changes and everything that its changes need.
-- The result is the full list or a subset that the judge said fails. The judge has been asked about the result without each single free group, and said that none of those fail. Finding the groups is only tested.
-- The judge is never asked about the same set of positions twice. It's called at most n² times, and the call ends if the judge's calls do.
-- If the judge fails a subset just when it has one particular item, the result has that item and no free group but that item's, after at most 2⌈log₂ n⌉ + 3 calls.
-- A hunch adds at most one call to each of those limits. The first subset has the suspects and no free group but theirs, unless there are no suspects or the full list has no other free group.
-- The judge is never shown a change outside a subset that it said fails, such as the hunch's.
-- It fails just when the judge does or a position is outside the list, and in that last case the judge is never called.
-- Once the groups have been found, it panics only if the judge does.
-
-For the search that's inside both a `Minimiser` and `minimise_with_needs`, with any repeatable judge:
-- A wrong hunch ends with the same set as no hunch, after at most one more trial.
+For a whole search, these are proved too:
+- It ends if the judge's calls do. Apart from a refusal, it fails just when the judge does.
+- `minimise` finds a lone culprit in at most 2⌈log₂ n⌉ + 1 trials, and asks nothing more once the judge has failed.
+- If `minimise` is given a list that fails, and a repeatable judge that only looks at the subset, the result fails too, and doesn't without any one of its items.
 
 ### Where the proofs stop
-- The groups are found by Stet's `graph` library, before any trial. It may panic on more than 2^30 changes or needs, and isn't proved never to panic otherwise. That every group has a change, and comes after all those that it needs, is checked on every call. That a group only has changes that need each other is tested against a slow model.
+- Finding the groups is only tested. The proofs would allow unrelated changes to be put in one group, and then a result, `free()` or a hunch's subset could have more than the rules say. This doesn't affect `minimise`, or a `Minimiser` with no needs and nothing kept.
+- The groups come from Stet's `graph` library, before any trial. It may panic on more than 2^30 changes or needs, and isn't proved never to panic otherwise. That every group has a change, and comes after all those that it needs, is checked on every call.
+- For `minimise_with_needs`, the rules are proved of the verdicts that its search receives. That your judge's verdicts and failures get there unchanged is only tested. For `minimise`, that's proved too.
+- The rule about a wrong hunch is proved of the inner search that `Minimiser` and `minimise_with_needs` share. That they set it up in the same way with a hunch as without one is only tested.
 - The search only handles positions, so its proofs hold for any type of item. The step from positions to items is proved for Int and, apart from a whole search and `free()`, for Text. A whole search's own loop, and that nothing panics, are proved for Int.
 - Equal items count as different changes, so a list with duplicates can be shown subsets that look alike. If those trials are costly, have your judge remember its answers. If the list has copies of a lone culprit, the limit on its trials is tested but not proved.
 - The claims about what a judge is asked assume that it doesn't run a whole search itself. One that calls `minimise` is only tested.
@@ -172,8 +162,9 @@ For the search that's inside both a `Minimiser` and `minimise_with_needs`, with 
 
 ### What's only tested or checked
 - The progress line's wording, that an unresolved trial steers the search as a pass does, that the search remembers at most 3n ranges, and the trial counts for several culprits or for changes that build on each other are only tested.
-- With needs, these are only tested: that a list with no free group is finished from the start, that repeated needs make no difference, that memory stays linear, and which position a whole search names when it refuses one.
-- With a hunch, these are only tested: that the proposals after a wrong one are the usual ones in the usual order, which position is named if several are outside the list, and that a whole search asks just what a `Minimiser` would, which gives it the lower limits too.
+- With needs, these are only tested: that a list with no free group is finished from the start, that repeated needs make no difference, that memory stays linear, and which position a whole search names when it refuses one. The test of repeats only adds them at the end, and REVIEWS.md has a case where an earlier one changes the result.
+- With a hunch, these are only tested: that the proposals after a wrong one are the usual ones in the usual order, which position is named if several are outside the list, and that a whole search keeps to the lower limits after one that fails.
+- That `minimise_with_needs` asks just what a `Minimiser` would is only tested. So is its limit of 2⌈log₂ n⌉ + 1 with no needs and nothing kept.
 - test/readme.sh adds the package to a new project, and runs this page's examples there. test/importer.sh proves, builds and runs a program that has other item types and judges, a list of a million items, and one of 100,000 with 200,000 needs, which it times. It runs both sizes with hunches too. `stet test --scripts` runs both.
 - slow/prove_deps.sh proves all of the package's claims again in a project that adds it. It takes over a minute, so run it by hand after changing a proof.
 - The rule against reporting after the end is checked on every call.
