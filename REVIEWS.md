@@ -56,3 +56,69 @@ Each is as README.md or NOTES.md describes it, but could hurt a user.
   culprit 7 and no needs given. The search leaves 2, but with 0 and 1 kept it leaves 6, where 4 would do.
 - **Equal items repeat trials.** Eight equal items, of which five are needed, took 10 trials, and only
   3 of those looked different.
+
+## 2027-01-06, a second review, of 603f6ba
+One more bug, which costs trials and doesn't give a wrong result. The bug above is still open.
+
+### Bug: with needs, a search can spend one trial on each change of a chain
+There are n changes. The second half is a chain, where each needs the one before, and those are all
+the needs. The culprit is the chain's first change. Change 0 is a workaround that hides the failure,
+and the last change turns that workaround off. Nothing is kept, and there's no hunch.
+
+```stet
+fn judge(subset: [Int], n: Int) -> Verdict {
+  in_chain = subset.count(change => change >= n / 2)
+  if in_chain > 0 and subset.last() != n / 2 + in_chain - 1 { return :unresolved }
+  is_hidden = subset.has(0) and not subset.has(n - 1)
+  if subset.has(n / 2) and not is_hidden { :failed } else { :passed }
+}
+
+items = List<Int>.filled_by(n, i => i)
+chain = List<Need>.filled_by(n / 2 - 1, i => (n / 2 + i + 1, n / 2 + i))
+left = minimise_with_needs(items, subset => judge(subset, n), needs: chain)
+```
+
+**The right answer** is `[n / 2]` after a few dozen trials, as it is when the needs are left out.
+SPEC.md says that a lone culprit "typically takes logarithmically many trials", and NOTES.md that one
+culprit among 100,000 changes takes under ten seconds, "however long the chains". README.md tells
+users to give all the needs that they know.
+
+**What it did.** The result was right, but nearly every trial dropped just one change, and failed:
+
+| n | With no needs given | With the chain's needs |
+|-|-|-|
+| 1,000 | 11 trials | 512 trials |
+| 100,000 | 18 trials, 2 ms | 50,019 trials, 26 s |
+| 200,000 | 19 trials, 4 ms | 100,020 trials, 89 s |
+
+One need that the user doesn't know of does the same. Say that there's no workaround, but a subset
+with 0 and without the last change is `:unresolved`. The counts of trials are then just those above,
+and adding `(0, n - 1)` to the needs brings 512 down to 10. That isn't rare. I split 1,000 changes into
+four chains, picked a culprit at random, and left out one random need between two chains. Of 1,000
+such searches, 187 took over 100 trials, and 74 of those took more than with no needs at all. With
+that need given, none took more than 13.
+
+No proved limit is broken. These counts are under n², and rule 7 doesn't cover a judge that can miss
+the failure in a subset that has the culprit. But at a minute for each build, the first row is over
+eight hours in place of 11 minutes. The owner has accepted that giving only some needs may *leave*
+more, and no page says that giving needs may *cost* more.
+
+### What I tried
+I used new projects that add the package, and looked where the first review didn't.
+- The ticket's promise that nothing changes with no hunch, against be4d590. On 50,000 random lists,
+  both versions gave the same proposals, progress and results. Time and peak memory were about the
+  same on five large searches, of up to a million changes.
+- Items that are optional, NaN, empty records, bytes, Chars, Bools, lists, trees, `Frozen`, borrowed
+  or unique. Judges that wait in three tasks at once, that fail at each trial in turn, or that fail
+  with `NoSuchPosition` themselves. `stet release` passed for that caller, and for the package.
+- README.md's counts of trials for edits that alternate between two files, which are right.
+- The same searches with no needs, some and all, and with and without a kept change.
+
+### Known gaps, for the owner to decide
+- **One kept change makes every trial cost as much as the full list,** however little is left.
+  README.md only says "Each trial goes through the changes and the needs". With a quick judge, 1,000
+  culprits among 100,000 changes took 0.6 s, and 9.6 s with 0 kept. A failed hunch of 1,000 among a
+  million, which all had to stay, took 11 ms, and 4.2 s with 0 kept. A list of 100,000 that never
+  fails took 13 s, and 110 s with 0 kept.
+- **README.md's 60 bytes for each change is a little low.** With a million changes and the culprit
+  last, keeping 0 raised the peak from 23 MB to 104 MB, which is over 80 bytes each.
