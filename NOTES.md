@@ -1,9 +1,7 @@
 # Notes
 
 ## Open questions about the spec
-- After a wrong hunch, the ticket asks for the same proposals as with no hunch. One of those may be
-  the hunch's own subset, and rule 5 forbids asking again. Rule 5 wins, so that one proposal is left
-  out, and my first verdict stands for it. Is that what's wanted?
+None.
 
 ## Rules that must always hold
 1. Every subset that I'm shown is made of my own items, in their original order, with none repeated.
@@ -45,7 +43,7 @@ its subset fails, and it's *wrong* if that passed or was unresolved.
   suspects' order and any repeats make no difference.
 - A hunch that names no suspects, or whose subset is the whole list, is the same as no hunch.
 - After a wrong hunch, the proposals are those with no hunch, in the same order, apart from the
-  hunch's own subset.
+  hunch's own subset. That isn't proposed again, and my first verdict stands for it.
 - The hunch's trial counts once in progress. The total and all positions are still the full list's.
 - If nothing is kept, the empty subset is proposed like any other. If it fails, the result is empty.
 - A list with no free group, such as an empty one, is finished from the start.

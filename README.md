@@ -106,6 +106,8 @@ fn follow_hunch() {
 - **If it passes or is unresolved,** the hunch was *wrong*, and you get the same proposals as with no hunch, in the same order. If one of those is the hunch's own subset, you aren't asked again, and your first verdict stands.
 - **If you name no suspects,** or their subset is the whole list, it's as if you gave no hunch.
 
+**A hunch that fails may leave more than no hunch,** since a smaller cause outside it is never found. Say that 0 fails by itself, and so do 1, 2 and 3 together. Of six changes, no hunch leaves just 0, but a hunch of 1, 2 and 3 leaves those three.
+
 That trial counts in progress like any other, and may add one to each limit on trials. Progress still gives the full list's size, and positions are still those in the full list. A suspect outside the list is refused with `NoSuchPosition`, looking at the needs and the kept positions first.
 
 ## What to expect

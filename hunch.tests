@@ -1,34 +1,6 @@
 // Hunches, as a user of the package sees them.
+import ./caller { driven, fails_if, numbers }
 import ./minimiser { Minimiser, Need, NoSuchPosition, Progress, Verdict, minimise_with_needs }
-
-fn fails_if(condition: Bool) -> Verdict {
-  if condition { :failed } else { :passed }
-}
-
-fn numbers(size: Size) -> List<Int> { List<Int>.filled_by(size, number => number) }
-
-// Drives a search to its end, on a list in which each item is its own position, and lists its
-// proposals. It also checks that a whole search asks the same questions, and gives the same result.
-fn driven(
-  size: Size,
-  judge: fn([Int]) -> Verdict,
-  needs: [Need] = [],
-  kept: [Int] = [],
-  hunch: [Int] = [],
-) -> (Minimiser<Int>, List<List<Int>>) {
-  var search = Minimiser.with_needs(numbers(size), needs, kept, hunch), seen = List<List<Int>>()
-  left = minimise_with_needs(numbers(size), subset => {
-    expect search.proposal() is some(proposal) and proposal == subset
-
-    verdict = judge(subset)
-    search.report(verdict)
-    seen.push(subset)
-    verdict
-  }, needs, kept, hunch)
-
-  expect search.is_finished() and search.current() == left
-  (search, seen)
-}
 
 test "a hunch is tried first, and becomes the current set if it fails" {
   edits: List<Text> = ["fix typo", "add cache", "rename", "use cache", "reuse keys", "tidy"]
@@ -52,6 +24,17 @@ test "a good hunch costs the trials for a list of its own size" {
   expect search.current() == [617]
   expect search.progress() is Progress { total: 1000, remaining: 1, trials: 0..=8, unresolved: 0 }
   expect seen.all(subset => subset.all(change => 610 <= change <= 617))
+}
+
+test "a hunch that fails may leave more than no hunch" {
+  (hunch, left): (List<Int>, List<Int>) = each(([], [0]), ([1, 2, 3], [1, 2, 3]))
+  (search, _) = driven(
+    6,
+    subset => fails_if(subset.has(0) or [1, 2, 3].all(change => subset.has(change))),
+    hunch: hunch,
+  )
+
+  expect search.current() == left
 }
 
 test "a wrong hunch leaves the full list as the current set" {
