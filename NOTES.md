@@ -18,14 +18,17 @@ None.
    to each.
 8. The package never loses my trials by panicking, unless I report after the end.
 9. Once my hunch has failed, I'm never shown a change outside that subset. The rest of the search
-   keeps to rules 6 and 7 for a list of that size.
+   keeps to rules 6, 7 and 11 for a list of that size.
 10. If my verdicts are repeatable, a wrong hunch gives the same result as no hunch, and costs at
     most one more trial.
+11. One culprit with one missed need takes at most 6⌈log₂ n⌉ trials, for n of two or more, whatever
+    the given needs, the kept changes and the list's order. A hunch may add one.
 
 Changes that need each other, directly or through others, form a *group*, and any other change is a
 group by itself. A group is *free* in a set if none of its changes is kept, and no other change in
 that set needs one of them. A *hunch* is the positions that I suspect. It has *failed* if I said that
-its subset fails, and it's *wrong* if that passed or was unresolved.
+its subset fails, and it's *wrong* if that passed or was unresolved. A need is *missed* if I didn't
+give it, and a subset that breaks it passes or is unresolved.
 
 ## Other rules
 - The full list is taken on trust, and never proposed.
@@ -38,6 +41,7 @@ its subset fails, and it's *wrong* if that passed or was unresolved.
   the hunch.
 - A repeated need, or a change that needs itself, makes no difference to what's proposed.
 - Giving only some needs may leave more than giving none.
+- With several missed needs or culprits, a long chain that can go doesn't go one change at a time.
 - More than 2^30 changes or needs may panic, before any trial.
 - With a hunch, the first proposal is the suspects, the kept changes and all that those need. The
   suspects' order and any repeats make no difference.
@@ -49,4 +53,4 @@ its subset fails, and it's *wrong* if that passed or was unresolved.
 - A list with no free group, such as an empty one, is finished from the start.
 - Progress counts changes and not groups, and only my verdicts count as trials.
 - With one culprit and a quick judge, 100,000 changes and 200,000 needs take under ten seconds,
-  however long the chains.
+  however long the chains, and even if one need is missed.

@@ -7,6 +7,7 @@ pub module
 must only panic explicitly
 
 import ./any_search { AnySearch }
+import ./cause { Cause, most_cause_trials }
 import ./groups { are_all_inside, is_outside }
 import ./hunch_search { HunchSearch, extra_trials, is_inside }
 import ./search { Search, did_not_fail, is_full_list, is_in_order, is_lone_culprit }
@@ -130,6 +131,13 @@ pub fn minimise_with_needs<T: Copy, E>(
   claim every culprit in 0..items.size {
     if succeeds and was_only_culprit_blamed(culprit) {
       ask.calls.size <= 2 * ceil_log2(items.size) + 3 + extra_trials(hunch)
+    }
+  }
+
+  // So does one culprit with one missed need.
+  claim every blamed: Cause {
+    if succeeds and blamed.is_below(items.size) and was_only_cause_blamed(blamed) {
+      ask.calls.size <= most_cause_trials(items.size) + extra_trials(hunch)
     }
   }
 
@@ -353,11 +361,24 @@ pub fn Minimiser.progress(self) -> Progress {
     }
   }
 
+  // So does one culprit with one missed need.
+  claim every blamed: Cause {
+    if blamed.is_below(@items.size) and blamed.explains(@history()) {
+      result.trials <= most_cause_trials(@items.size) + extra
+    }
+  }
+
   // After a hunch that failed, the limits are those for a list of its size.
   claim if @has_hunch_failed() { result.trials <= 1 + @hunch().size * @hunch().size }
   claim every culprit in 0..@items.size {
     if @has_hunch_failed() and is_lone_culprit(@history(), culprit) {
       result.trials <= 1 + 2 * ceil_log2(@hunch().size) + if @is_plain() { 1 } else { 3 }
+    }
+  }
+
+  claim every blamed: Cause {
+    if @has_hunch_failed() and blamed.is_below(@items.size) and blamed.explains(@history()) {
+      result.trials <= 1 + most_cause_trials(@hunch().size)
     }
   }
 
@@ -480,6 +501,11 @@ pub spec fn is_picked<T: Exact>(subset: [T], items: [T], positions: [Size]) -> B
 // The judge has said that a subset fails just when it has this position.
 spec fn was_only_culprit_blamed(culprit: Size) -> Bool {
   every ask(_, asked, _) returned verdict { (verdict is :failed) == asked.has(culprit) }
+}
+
+// The judge has said that a subset fails just when this cause shows in it.
+spec fn was_only_cause_blamed(blamed: Cause) -> Bool {
+  every ask(_, asked, _) returned verdict { (verdict is :failed) == blamed.shows_in(asked) }
 }
 
 // These are the whole list, or the judge said that they fail. It has also been asked about them

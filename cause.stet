@@ -1,0 +1,26 @@
+// Defines terms for the claims about one culprit with one missed need.
+
+import ./search { Trial }
+import ./sweep { ceil_log2 }
+
+// The failure needs the culprit, and doesn't show in a subset that has `needer` without `needed`.
+// Any of the three may be the same, so this covers a lone culprit too.
+pub spec data Cause { culprit: Size, needer: Size, needed: Size }
+
+pub spec fn Cause.is_below(self, size: Int) -> Bool {
+  @culprit < size and @needer < size and @needed < size
+}
+
+pub spec fn Cause.shows_in(self, subset: [Size]) -> Bool {
+  subset.has(@culprit) and if subset.has(@needer) { subset.has(@needed) }
+}
+
+// Just those subsets that it shows in were reported to fail.
+pub spec fn Cause.explains(self, history: [Trial]) -> Bool {
+  every trial in history { (trial.verdict is :failed) == @shows_in(trial.subset) }
+}
+
+// The most trials that a cause may take. A list of one change still takes one.
+pub spec fn most_cause_trials(size: Int) -> Int {
+  if size >= 2 { 6 * ceil_log2(size) } else { 1 }
+}
