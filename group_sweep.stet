@@ -4,9 +4,12 @@
 // them. If a chunk can't be dropped, the sweep bisects it to find the last group that has to stay.
 // It then passes that group and all that it needs, so a long chain costs no trials.
 //
-// The first chunk is half of the groups. A chunk that's dropped whole doubles the next one, and a
-// group that stays halves it, so the chunks follow the gaps between the groups that stay. Dropping
-// a group can make another one needless, so sweeps of single groups follow until one drops nothing.
+// The first chunk is half of the groups. A chunk that's dropped whole doubles the next one, and one
+// that isn't halves it, so the chunks follow the gaps between the groups that stay.
+//
+// Dropping a group can make another one needless, so the sweep is repeated until it drops nothing.
+// A repeat starts with a single group, since that usually still has to stay. If it doesn't, all
+// that it needed may go too, so a repeat's chunks double like any others.
 
 part proofs/group_culprit, proofs/group_trials
 
@@ -24,7 +27,6 @@ pub type GroupSweep {
   is_repeat: Bool,
   pub readonly has_dropped: Bool = false,
 } where ahead.size >= 1 and stride >= 1 and suspects <= ahead.size
-  claim if @is_repeat { @stride == 1 and @suspects == 0 }
 
 // Starts on a set of groups. Returns none if the kept ones need all the rest.
 pub fn GroupSweep.first(groups: Groups, left: [Size]) -> GroupSweep? {
@@ -66,7 +68,8 @@ pub fn GroupSweep.next(self, groups: Groups, left: [Size], was_dropped: Bool) ->
     < most_group_trials(some(self), if was_dropped { left.size + 1 } else { left.size })
 
   width = @width()
-  if not was_dropped and width > 1 { return GroupSweep { ..self, suspects: width } }
+  stride = @next_stride(was_dropped)
+  if not was_dropped and width > 1 { return GroupSweep { ..self, stride, suspects: width } }
 
   has_dropped = @has_dropped or was_dropped
   ahead = if was_dropped {
@@ -81,7 +84,7 @@ pub fn GroupSweep.next(self, groups: Groups, left: [Size], was_dropped: Bool) ->
   }
 
   suspects = if was_dropped and @suspects > 0 { @suspects - width } else { 0 }
-  GroupSweep { ..self, ahead, stride: @next_stride(was_dropped), suspects, has_dropped }
+  GroupSweep { ..self, ahead, stride, suspects, has_dropped }
 }
 
 fn start(groups: Groups, left: [Size], is_repeat: Bool) -> GroupSweep? {
@@ -97,8 +100,8 @@ fn GroupSweep.width(self) -> Size {
 }
 
 fn GroupSweep.next_stride(self, was_dropped: Bool) -> Size {
-  if not was_dropped { return half_of(@stride) }
-  if @is_repeat or @suspects > 0 { @stride } else { 2 * @width() }
+  if @suspects > 0 { return @stride }
+  if was_dropped { min(2 * @width(), @ahead.size - @width()) } else { half_of(@stride) }
 }
 
 // Half of 1 rounds up to 1.
