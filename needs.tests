@@ -1,26 +1,9 @@
 // Needs and kept changes, as a user of the package sees them.
+import ./caller { fails_if, numbers }
 import ./minimiser { Minimiser, Need, NoSuchPosition, Progress, Verdict, minimise_with_needs }
 
-fn fails_if(condition: Bool) -> Verdict {
-  if condition { :failed } else { :passed }
-}
-
-fn numbers(size: Size) -> List<Int> { List<Int>.filled_by(size, number => number) }
-
-// Drives a search to its end, on a list in which each item is its own position. It also checks that
-// a whole search asks the same questions, and gives the same result.
 fn driven(size: Size, needs: [Need], kept: [Int], judge: fn([Int]) -> Verdict) -> Minimiser<Int> {
-  var search = Minimiser.with_needs(numbers(size), needs, kept)
-  left = minimise_with_needs(numbers(size), subset => {
-    expect search.proposal() is some(proposal) and proposal == subset
-
-    verdict = judge(subset)
-    search.report(verdict)
-    verdict
-  }, needs, kept)
-
-  expect search.is_finished() and search.current() == left
-  search
+  caller.driven(size, judge, needs, kept).0
 }
 
 test "no trial is spent on a subset that lacks what it needs" {
@@ -143,6 +126,18 @@ fn subsets_proposed(take search: Minimiser<Int>, verdicts: [Verdict]) -> List<Li
 
   subsets
 }
+
+test "the same needs blame the same change, however they're listed" {
+  needs: List<Need> =
+    each([(0, 2), (0, 1)], [(0, 2), (0, 1), (0, 2)], [(2, 2), (0, 2), (0, 1), (0, 1)])
+
+  (usual, usual_seen) = caller.driven(3, blame_1_or_2, [(0, 1), (0, 2)])
+  (search, seen) = caller.driven(3, blame_1_or_2, needs)
+  expect usual.current() == [1] or usual.current() == [2]
+  expect search.current() == usual.current() and seen == usual_seen
+}
+
+fn blame_1_or_2(subset: [Int]) -> Verdict { fails_if(subset.has(1) or subset.has(2)) }
 
 test "repeated needs, and changes that need themselves, make no difference" (
   size: SmallSize,
