@@ -23,6 +23,7 @@ None.
     most one more trial.
 11. One culprit with one missed need takes at most 6⌈log₂ n⌉ trials, for n of two or more, whatever
     the given needs, the kept changes and the list's order. A hunch may add one.
+12. The same needs and kept changes give the same proposals, whatever their order and repeats.
 
 Changes that need each other, directly or through others, form a *group*, and any other change is a
 group by itself. A group is *free* in a set if none of its changes is kept, and no other change in
@@ -37,9 +38,9 @@ give it, and a subset that breaks it passes or is unresolved.
 - Equal items are separate changes, told apart by position.
 - A newest-first list may cost more, unless I give its needs.
 - A position outside the list, which includes a negative one, is refused before any trial. If there
-  are several, the failure names the first, looking at the needs, then the kept positions, and then
-  the hunch.
-- A repeated need, or a change that needs itself, makes no difference to what's proposed.
+  are several, the failure names the first as I gave them, looking at the needs, then the kept
+  positions, and then the hunch.
+- A change that needs itself makes no difference to what's proposed.
 - Giving only some needs may leave more than giving none.
 - With several missed needs or culprits, a long chain that can go doesn't go one change at a time.
 - More than 2^30 changes or needs may panic, before any trial.

@@ -1,4 +1,5 @@
 // Needs and kept changes, as a user of the package sees them.
+import random
 import ./caller { fails_if, numbers }
 import ./minimiser { Minimiser, Need, NoSuchPosition, Progress, Verdict, minimise_with_needs }
 
@@ -72,6 +73,11 @@ test "a position outside the list is refused" {
   expect Minimiser.with_needs(numbers(5), needs: [need]) fails NoSuchPosition { position: 5, .. }
   expect Minimiser.with_needs(numbers(5), kept: [5]) fails NoSuchPosition { position: 5, .. }
   expect Minimiser.with_needs(numbers(5), [(-1, -1)]) fails NoSuchPosition { position: -1, .. }
+}
+
+test "a refusal names the first outside position as it was given" {
+  (needs, kept): (List<Need>, List<Int>) = each(([(4, 9), (0, 7)], [5]), ([(1, 0)], [9, -1, 5]))
+  expect Minimiser.with_needs(numbers(5), needs, kept) fails NoSuchPosition { position: 9, .. }
 }
 
 test "a whole search refuses a position outside the list, and never calls its judge" {
@@ -148,6 +154,28 @@ test "repeated needs, and changes that need themselves, make no difference" (
   padded = numbers(size).map(i => (i, i)) + needs + needs.reversed()
   expect subsets_proposed(Minimiser.with_needs(numbers(size), padded), verdicts)
     == subsets_proposed(Minimiser.with_needs(numbers(size), needs), verdicts)
+}
+
+// Returns one to three copies of each item, in any order.
+fn restated<T: Copy>(items: [T], edit rng: random.Rng) -> List<T> {
+  var copies = items.flat_map(item => List.filled(1 + rng.below(3), item))
+  rng.shuffle(edit copies)
+  copies
+}
+
+test "the order and repeats of needs and kept positions make no difference" (
+  size: SmallSize,
+  seed: u32,
+  verdicts: List<Verdict>,
+) {
+  var rng = random.new(seed)
+  needs = List<Need>.filled_by(rng.below(2 * size), _ => (rng.below(size), rng.below(size)))
+  kept = List<Int>.filled_by(rng.below(3), _ => rng.below(size))
+  hunch = List<Int>.filled_by(rng.below(3), _ => rng.below(size))
+  usual = Minimiser.with_needs(numbers(size), needs, kept, hunch)
+  (other_needs, other_kept) = (restated(needs, edit rng), restated(kept, edit rng))
+  other = Minimiser.with_needs(numbers(size), other_needs, other_kept, hunch)
+  expect subsets_proposed(other, verdicts) == subsets_proposed(usual, verdicts)
 }
 
 test "with no needs and nothing kept, the search is the plain one" (

@@ -6,7 +6,7 @@ import ./hunch_search { HunchSearch }
 import ./minimiser { Minimiser, Need, Verdict, is_picked, minimise, minimise_with_needs }
 import ./search { is_in_order, one_more }
 import ./sweep { ceil_log2 }
-import ./ties { has_what_it_needs }
+import ./ties { has_same_ties, has_what_it_needs }
 
 // A function that takes a closure is proved for the closures that it's given. These two lists can
 // spell out any repeatable judge, so this call has minimise's claims proved for all of those.
@@ -159,6 +159,22 @@ pub fn minimise_needs_with_watched_judge(
   ]
 
   minimise_with_needs(items, subset => Judge.verdict_on(subset), needs, kept, hunch)
+}
+
+// Starts two searches whose needs and kept positions may be listed differently.
+pub fn start_with_restated_ties(
+  size: Size,
+  needs: [Need],
+  kept: [Int],
+  other_needs: [Need],
+  other_kept: [Int],
+) -> (AnySearch, AnySearch) {
+  spec are_same = has_same_ties(needs, kept, other_needs, other_kept)
+
+  // They start in the same state, so any hunch and verdicts give the same proposals.
+  claim if succeeds and are_same { identical(result.0, result.1) }
+
+  (AnySearch.new(size, needs, kept), AnySearch.new(size, other_needs, other_kept))
 }
 
 // Runs a search with a wrong hunch beside one with none, for any repeatable judge. Each is only

@@ -13,6 +13,19 @@ pub spec fn Ties.are_for(self, needs: [(Int, Int)], kept: [Int]) -> Bool {
     and every need in @needs { needs.has(need) }
 }
 
+// The two only differ in order, in repeats, and in changes that need themselves.
+pub spec fn has_same_ties(
+  needs: [(Int, Int)],
+  kept: [Int],
+  other_needs: [(Int, Int)],
+  other_kept: [Int],
+) -> Bool {
+  (every position in kept { other_kept.has(position) })
+    and (every position in other_kept { kept.has(position) })
+    and (every need in needs { need.0 == need.1 or other_needs.has(need) })
+    and every need in other_needs { need.0 == need.1 or needs.has(need) }
+}
+
 // The subset has all the kept changes, and everything that its changes need.
 pub spec fn has_what_it_needs(subset: [Int], needs: [(Int, Int)], kept: [Int]) -> Bool {
   (every position in kept { subset.has(position) }) and every need in needs {
