@@ -1,13 +1,15 @@
 // Runs whichever of the two searches suits the list. With no needs and nothing kept, each subset is
 // the current set without one range, so the plain search can do with far less time and memory.
 
+part proofs/any_search
+
 import ./group_search { GroupSearch }
 import ./groups {
   Groups, Need, NoSuchPosition, are_all_inside, check_positions, in_order, is_outside,
 }
 import ./search { Search, Trial, Verdict, is_full_list, is_in_order, is_lone_culprit }
 import ./sweep { ceil_log2 }
-import ./ties { Ties, has_what_it_needs }
+import ./ties { Ties, has_same_ties, has_what_it_needs }
 
 pub type AnySearch = plain(Search) | grouped(GroupSearch)
 
@@ -22,12 +24,28 @@ pub fn AnySearch.new(size: Size, needs: [Need], kept: [Int]) -> AnySearch fails 
       and result.start() == result.current()
   }
 
-  // A change that needs itself is the same as one that needs nothing.
-  if kept.is_empty() and needs.all(((needer, needed)) => needer == needed and 0 <= needer < size) {
-    return :plain(Search.new(size))
-  }
+  check_positions(needs, kept, size)
 
-  :grouped(GroupSearch.new(Groups.find(size, needs, kept)))
+  // The search never sees how these were listed, so that can't affect what it proposes.
+  real_needs = sorted_needs(needs)
+  if real_needs.is_empty() and kept.is_empty() { return :plain(Search.new(size)) }
+  :grouped(GroupSearch.new(Groups.find(size, real_needs, sorted_set(copy kept))))
+}
+
+// A change that needs itself is the same as one that needs nothing.
+fn sorted_needs(needs: [Need]) -> List<Need> {
+  sorted_set(needs.filter(((needer, needed)) => needer != needed))
+}
+
+// Returns the items in ascending order, without repeats.
+fn sorted_set<T: Ordered + Equal>(take items: List<T>) -> List<T> {
+  claim result.strictly_sorted((a, b) => a < b)
+  claim every item in result { (old items).has(item) }
+  claim every item in old items { result.has(item) }
+
+  items.sort()
+  items.dedup()
+  items
 }
 
 // Returns the suspects, the kept changes and all that those need, in their original order.

@@ -42,14 +42,10 @@ pub type Groups {
   claim @stands_for(@given_needs, @given_kept)
   claim are_latest_first(@links, @count)
 
-pub fn Groups.find(size: Size, needs: [Need], kept: [Int]) -> Groups fails NoSuchPosition {
-  claim succeeds == are_all_inside(needs, kept, size)
-  claim if fails problem { is_outside(problem, needs, kept, size) }
-  claim if succeeds {
-    result.group_of.size == size and result.ties().needs == needs and result.ties().kept == kept
-  }
+pub fn Groups.find(size: Size, needs: [Need], kept: [Int]) -> Groups {
+  proved require are_all_inside(needs, kept, size)
+  claim result.group_of.size == size and result.ties().needs == needs and result.ties().kept == kept
 
-  check_positions(needs, kept, size)
   (count, group_of) = number_groups(size, needs)
   Groups {
     count,

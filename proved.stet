@@ -1,6 +1,6 @@
 // This file is only here for its proofs. It has no "pub module" line, so users can't import it.
 import graph
-import ./any_search { AnySearch }
+import ./any_search { AnySearch, same_ties_sort_alike }
 import ./groups
 import ./hunch_search { HunchSearch }
 import ./minimiser { Minimiser, Need, Verdict, is_picked, minimise, minimise_with_needs }
@@ -172,7 +172,9 @@ pub fn start_with_restated_ties(
   spec are_same = has_same_ties(needs, kept, other_needs, other_kept)
 
   // They start in the same state, so any hunch and verdicts give the same proposals.
-  claim if succeeds and are_same { identical(result.0, result.1) }
+  claim if succeeds and are_same { identical(result.0, result.1) } by {
+    same_ties_sort_alike(needs, kept, other_needs, other_kept)
+  }
 
   (AnySearch.new(size, needs, kept), AnySearch.new(size, other_needs, other_kept))
 }

@@ -6,11 +6,9 @@ import ./search { Trial, is_in_order }
 // What ties the changes together. `group_of` numbers the groups that were found for them.
 pub spec data Ties { needs: List<(Int, Int)>, kept: List<Int>, group_of: List<Int> }
 
-// These are the caller's needs and kept positions, apart from any change that needs itself.
+// These are the caller's needs and kept positions, however those were listed.
 pub spec fn Ties.are_for(self, needs: [(Int, Int)], kept: [Int]) -> Bool {
-  @kept == kept
-    and (every need in needs { need.0 == need.1 or @needs.has(need) })
-    and every need in @needs { needs.has(need) }
+  has_same_ties(@needs, @kept, needs, kept) and every need in @needs { needs.has(need) }
 }
 
 // The two only differ in order, in repeats, and in changes that need themselves.
