@@ -42,14 +42,34 @@ fn narrow_with_missed_need() {
   })
 }
 
+fn judge_records(subset: [Int]) -> Verdict {
+  fails_if(subset.count(record => 500_000 <= record < 501_000) == 1000)
+}
+
+fn narrow_with_header() {
+  (records, hunch) = (numbers(0, 1_000_000), numbers(500_000, 501_000))
+  print_within(1s, () => {
+    left = minimise_with_needs(records, judge_records, [], [0], hunch)
+    "the header and the hunch: {left == numbers(0, 1) + hunch}"
+  })
+  print_within(1s, () => {
+    var search = Minimiser.with_needs(records, [], [0], hunch)
+    while search.proposal() is some(subset) { search.report(judge_records(subset)) }
+    "the header and the hunch: {search.current() == numbers(0, 1) + hunch}"
+  })
+}
+
 fn main() {
   narrow_with_missed_need()
+  narrow_with_header()
 }
 END
 
 cat >expected <<'END'
 [50000]
 [50000] within 102 trials: true
+the header and the hunch: true
+the header and the hunch: true
 END
 
 stet build
