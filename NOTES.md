@@ -55,3 +55,5 @@ give it, and a subset that breaks it passes or is unresolved.
 - Progress counts changes and not groups, and only my verdicts count as trials.
 - With one culprit and a quick judge, 100,000 changes and 200,000 needs take under ten seconds,
   however long the chains, and even if one need is missed.
+- A trial's time goes with the current set and its needs, and not with the full list. With a quick
+  judge, a million changes, one kept and a hunch of 1,000 that all have to stay take under a second.

@@ -59,9 +59,56 @@ fn narrow_with_header() {
   })
 }
 
+// Times 300 trials once at most 2,000 changes are left. Until then, every subset fails unless it's
+// smaller than 1,000.
+fn time_small_trials(size: Size, needs: [Need], kept: [Int], hunch: [Int]) -> Duration {
+  var search = Minimiser.with_needs(numbers(0, size), needs, kept, hunch)
+  while search.progress().remaining > 2000 and search.proposal() is some(subset) {
+    search.report(fails_if(subset.size >= 1000))
+  }
+
+  started = Clock.monotonic()
+  for _ in 0..300 {
+    if search.proposal() is none or search.free().is_empty() { panic("there's more to try") }
+    search.report(:passed)
+  }
+
+  Clock.monotonic() - started
+}
+
+type Shape = header | repeated_header | pairs | chain_outside | circle_outside
+
+fn time_shape(shape: Shape, size: Size, has_hunch: Bool) -> Duration {
+  hunch: List<Int> = if has_hunch { numbers(0, 900).map(i => i * (size / 2000)) } else { [] }
+  (needs, kept): (List<Need>, List<Int>) = match shape {
+    :header => ([], [0])
+    :repeated_header => ([], List.filled(size, 0))
+    :pairs => (chain(0, size).filter(need => need.0 % 2 == 1), [])
+    :chain_outside => (chain(size / 2, size), [0])
+    :circle_outside => (chain(size / 2, size) + [(size / 2, size - 1)], [0])
+  }
+
+  time_small_trials(size, needs, kept, hunch)
+}
+
+// What has been dropped shouldn't slow a trial down, however it went and whatever ties it had. One
+// list is 250 times as long as the other, so there's room for a busy machine.
+fn compare_small_trials() {
+  for shape in Shape.all {
+    for has_hunch in [false, true] {
+      short = time_shape(shape, 4000, has_hunch)
+      long = time_shape(shape, 1_000_000, has_hunch)
+      if long > short * 10 + 200ms {
+        Console.print("{shape.name}, hunch {has_hunch}: {long} in a long list, {short} in a short one")
+      }
+    }
+  }
+}
+
 fn main() {
   narrow_with_missed_need()
   narrow_with_header()
+  compare_small_trials()
 }
 END
 
