@@ -8,8 +8,8 @@ import ./group_sweep {
   sweep_keeps_closing_in, sweep_starts_closing_in, trials_to_close_in,
 }
 import ./groups {
-  Groups, allowed_subset_is_complete, groups_are_no_more_than_members, is_shorter, is_without,
-  members_have_what_they_need, members_of_free_groups_are_free,
+  Groups, all_below, allowed_subset_is_complete, groups_are_no_more_than_members, is_shorter,
+  is_without, members_have_what_they_need, members_of_free_groups_are_free,
 }
 import ./search { Trial, Verdict, is_full_list, is_in_order, is_lone_culprit, one_more }
 import ./sweep { ceil_log2 }
@@ -59,10 +59,9 @@ pub fn GroupSearch.new(take groups: Groups) -> GroupSearch {
   claim identical(result.groups, old groups) and result.history.size == 0
   claim is_full_list(result.current, result.total()) and result.start == result.current
 
-  left = List<Size>.filled_by(groups.count, group => group)
-  current = groups.members(left)
+  left = all_below(groups.count)
+  current = all_below(groups.group_of.size)
   sweep = GroupSweep.first(groups, left)
-  prove every group in 0..groups.count { left[group] == group and left.has(group) }
   proof search_starts_on_course(groups, left, current)
   GroupSearch { groups, start: proof_only(current), current, left, sweep }
 }
@@ -114,8 +113,8 @@ pub fn GroupSearch.proposal(self) -> List<Size>? {
   claim never panics
 
   sweep = try @sweep
-  rest = @groups.without(sweep.chunk(), @left)
-  subset = @groups.members(rest)
+  subset = @groups.without_members(sweep.chunk(), @current)
+  spec rest = @groups.without(sweep.chunk(), @left)
   proof chunk_can_go(@groups, @left, sweep, rest)
   proof unknown_chunk_is_new(@groups, @left, @needed, sweep.chunk(), rest, @current, subset)
   proof members_have_what_they_need(@groups, rest, subset)
@@ -168,7 +167,7 @@ pub fn GroupSearch.free(self) -> List<Size> {
     members_of_free_groups_are_free(@groups, @left, @current, at)
   }
 
-  @groups.members(@groups.free(@left))
+  @groups.members(@groups.free(@left), among: @current)
 }
 
 // Moves on to the next chunk whose verdict isn't known yet.

@@ -181,3 +181,24 @@ test "an unresolved trial steers the search as a pass does" (
   resolved = verdicts.map(verdict => fails_if(verdict is :failed))
   expect subsets_proposed(model, verdicts) == subsets_proposed(model, resolved)
 }
+
+test "a search inside a small part of a long list goes as it would for that part alone" (
+  size: SmallSize,
+  needs: Needs,
+  kept: Kept,
+  verdicts: List<Verdict>,
+) {
+  model = Model.from_any(size, needs, kept)
+  var inside = search_for(Model { ..model, size: 2000 }), left = copy verdicts
+  inside.start_inside(model.full_list())
+  _ = run_checked(model, subset => {
+    expect inside.proposal() is some(proposal) and proposal == subset
+    expect inside.free() == model.free_in(inside.current)
+
+    verdict = left.pop() else :passed
+    inside.report(verdict)
+    verdict
+  })
+
+  expect inside.is_finished()
+}

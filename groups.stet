@@ -3,11 +3,15 @@
 // Changes that need each other, directly or through others, form a group, and any other change is a
 // group by itself. The groups are numbered from 0, so that each comes after all those that it
 // needs. A set of groups is a list of their numbers, in ascending order.
+//
+// The questions that come up in each trial only cost as much as the set that they're about, and
+// that set's needs, however long the full list is.
 
 part proofs/groups
 
 import graph { Graph }
-import ./search { is_in_order }
+import ./marks { Marks, flags }
+import ./search { is_full_list, is_in_order }
 import ./ties { Ties, has_what_it_needs }
 
 // The change at the first position needs the one at the second.
@@ -29,8 +33,10 @@ pub type Groups {
   pub readonly count: Size,
   // The group of the change at each position.
   pub readonly group_of: List<Size>,
-  // The links from later groups come first, so one pass follows a chain of any length.
+  // The links are in order of the group that they're from.
   links: List<Link>,
+  // Where each group's links begin, and then where the last group's end.
+  first_link: List<Size>,
   // The groups that have a kept change.
   pub readonly kept: List<Size>,
   given_needs: ProofOnly<List<Need>>,
@@ -40,16 +46,18 @@ pub type Groups {
   claim are_below(@group_of, @count) and are_below(@kept, @count)
   claim every group in 0..@count { @group_of.has(group) }
   claim @stands_for(@given_needs, @given_kept)
-  claim are_latest_first(@links, @count)
+  claim are_first_links(@first_link, @links, @count)
 
 pub fn Groups.find(size: Size, needs: [Need], kept: [Int]) -> Groups {
   proved require are_all_inside(needs, kept, size)
   claim result.group_of.size == size and result.ties().needs == needs and result.ties().kept == kept
 
   (count, group_of) = number_groups(size, needs)
+  links = links_between(group_of, needs)
   Groups {
     count,
-    links: links_between(group_of, needs, count),
+    first_link: first_links(links, count),
+    links,
     kept: kept.map(at => group_of[at]),
     group_of,
     given_needs: proof_only(needs),
@@ -93,10 +101,10 @@ fn number_groups(size: Size, needs: [Need]) -> (Size, List<Size>) {
   (components.count, group_of)
 }
 
-fn links_between(group_of: [Size], needs: [Need], count: Size) -> List<Link> {
-  proved require are_all_inside(needs, [], group_of.size), are_below(group_of, count)
+fn links_between(group_of: [Size], needs: [Need]) -> List<Link> {
+  proved require are_all_inside(needs, [], group_of.size)
   proved require every need in needs { group_of[need.0] >= group_of[need.1] }
-  claim are_links_for(result, needs, group_of) and are_latest_first(result, count)
+  claim are_links_for(result, needs, group_of) and are_earliest_first(result)
 
   var links = List<Link>()
   for at, need in needs {
@@ -107,17 +115,41 @@ fn links_between(group_of: [Size], needs: [Need], count: Size) -> List<Link> {
     if from > to { links.push(Link { from, to }) }
   }
 
-  links.sort_by_int(link => -link.from)
+  links.sort_by_int(link => link.from)
   links
 }
 
-// Returns the positions of the changes in these groups, in their original order.
-pub fn Groups.members(self, set: [Size]) -> List<Size> {
-  proved require are_below(set, @count)
-  claim @are_members(result, set) and result.size <= @group_of.size
+fn first_links(links: [Link], count: Size) -> List<Size> {
+  proved require are_earliest_first(links), count <= 1 << 30
+  claim are_first_links(result, links, count)
 
-  is_in_set = flags(set, @count)
-  List<Size>.filled_by(@group_of.size, at => at).filter(at => is_in_set[@group_of[at]])
+  List<Size>.filled_by(count + 1, group => links.partition_point(link => link.from < group))
+}
+
+// Returns the positions of the changes in these groups, in their original order. They all have to
+// be in `among`.
+pub fn Groups.members(self, set: [Size], among: [Size]) -> List<Size> {
+  proved require are_below(set, @count), is_in_order(among, @group_of.size)
+  proved require every at in 0..@group_of.size {
+    if set.has(@group_of[at]) { among.has(at) }
+  }
+
+  claim @are_members(result, set) and result.size <= among.size
+
+  in_set = Marks.of(set, @count, lookups: among.size)
+  among.filter(at => in_set.has(@group_of[at]))
+}
+
+// Returns these positions, apart from those of the changes in the dropped groups.
+pub fn Groups.without_members(self, dropped: [Size], positions: [Size]) -> List<Size> {
+  proved require are_below(dropped, @count), is_in_order(positions, @group_of.size)
+  claim is_in_order(result, @group_of.size) and result.size <= positions.size
+  claim every at in 0..@group_of.size {
+    result.has(at) == (positions.has(at) and not dropped.has(@group_of[at]))
+  }
+
+  going = Marks.of(dropped, @count, lookups: positions.size)
+  positions.filter(at => not going.has(@group_of[at]))
 }
 
 // Returns the positions of these changes, the kept ones and all that those need.
@@ -126,7 +158,7 @@ pub fn Groups.with_all_needed(self, changes: [Size]) -> List<Size> {
   claim @ties().allows(result) and @ties().is_just_for_all(changes, result)
   claim result.size <= @group_of.size
 
-  all = List<Size>.filled_by(@count, group => group)
+  all = all_below(@count)
   own = @holding(changes)
   var staying = copy own
   staying.extend(@kept)
@@ -134,10 +166,9 @@ pub fn Groups.with_all_needed(self, changes: [Size]) -> List<Size> {
 
   unneeded = @not_needed_by(staying, all)
   set = @without(unneeded, all)
-  subset = @members(set)
+  subset = @members(set, among: all_below(@group_of.size))
 
   // The set has all that it needs, and only the changes' own groups can be free in it.
-  prove every group in 0..@count { all[group] == group and all.has(group) }
   prove every group in staying { set.has(group) }
   prove @is_complete(set)
   prove every group in set { own.has(group) or not @is_free(group, set) }
@@ -164,21 +195,23 @@ pub fn Groups.free(self, set: [Size]) -> List<Size> {
 
   claim are_below(result, @count)
 
-  is_in_set = flags(set, @count)
-  var is_held = flags(@kept, @count)
-  for link in @links {
-    if is_in_set[link.from] { is_held[link.to] = true }
+  var held = Marks.of(@kept, @count, lookups: set.size)
+  for at, group in set {
+    invariant held.covers(@count)
+    invariant every other in 0..@count { held.has(other) == not @is_free(other, set[..at]) }
+
+    @mark_needs(group, edit held)
   }
 
-  set.filter(group => not is_held[group])
+  set.filter(group => not held.has(group))
 }
 
 // Returns a set without the groups that have to stay, and without all that those need in it.
 pub fn Groups.not_needed_by(self, staying: [Size], set: [Size]) -> List<Size> {
-  proved require are_below(staying, @count), are_below(set, @count)
+  proved require are_below(staying, @count), is_in_order(set, @count)
   claim never panics
   claim result.size <= set.size
-  claim if is_in_order(set, @count) { is_in_order(result, @count) }
+  claim is_in_order(result, @count)
   claim every group in result { set.has(group) and not staying.has(group) }
   claim @is_unneeded(result, set)
 
@@ -187,30 +220,53 @@ pub fn Groups.not_needed_by(self, staying: [Size], set: [Size]) -> List<Size> {
     result.has(group) or staying.has(group) or @is_needed(group, set, result)
   }
 
-  is_in_set = flags(set, @count)
-  var is_held = flags(staying, @count)
-  for at, link in @links {
-    // Each group has a flag, and one that's set stays set.
-    invariant is_held.size == @count
-    invariant every group in staying { is_held[group] }
-
-    // A group is settled before its own links are reached, since only later groups can need it.
-    invariant every done in @links[..at] {
-      if set.has(done.from) and is_held[done.from] { is_held[done.to] }
+  // A group is settled by the time it's reached, since only later groups can need it.
+  var held = Marks.of(staying, @count, lookups: set.size)
+  for at, group in reverse set {
+    invariant held.covers(@count)
+    invariant every other in staying { held.has(other) }
+    invariant every link in @links {
+      if set[at..].has(link.from) and held.has(link.from) { held.has(link.to) }
     }
 
-    if is_in_set[link.from] and is_held[link.from] { is_held[link.to] = true }
+    invariant every other in 0..@count {
+      not held.has(other) or staying.has(other) or any link in @links {
+        link.to == other and set.has(link.from) and held.has(link.from)
+      }
+    }
+
+    if held.has(group) { @mark_needs(group, edit held) }
   }
 
-  set.filter(group => not is_held[group])
+  set.filter(group => not held.has(group))
+}
+
+// Marks the groups that this one needs directly.
+fn Groups.mark_needs(self, group: Size, edit held: Marks) {
+  proved require group < @count, held.covers(@count)
+  claim held.covers(@count)
+  claim every other in 0..@count {
+    held.has(other)
+      == ((old held).has(other) or any link in @links { link.from == group and link.to == other })
+  }
+
+  own = @links[@first_link[group]..@first_link[group + 1]]
+  for at, link in own {
+    invariant held.covers(@count)
+    invariant every other in 0..@count {
+      held.has(other) == ((old held).has(other) or any done in own[..at] { done.to == other })
+    }
+
+    held.add(link.to)
+  }
 }
 
 pub fn Groups.without(self, dropped: [Size], set: [Size]) -> List<Size> {
   proved require is_in_order(set, @count), are_below(dropped, @count)
   claim is_without(result, set, dropped) and is_in_order(result, @count) and result.size <= set.size
 
-  is_dropped = flags(dropped, @count)
-  set.filter(group => not is_dropped[group])
+  going = Marks.of(dropped, @count, lookups: set.size)
+  set.filter(group => not going.has(group))
 }
 
 // Returns these positions or groups in ascending order, without repeats.
@@ -227,19 +283,16 @@ pub fn in_order(numbers: [Int], limit: Size) -> List<Size> {
     is_given[number] = true
   }
 
-  all = List<Size>.filled_by(limit, number => number)
-  prove every number in numbers { all[number] == number and is_given[number] }
-  all.filter(number => is_given[number])
+  all_below(limit).filter(number => is_given[number])
 }
 
-// Returns a flag for each group, which says whether it's in the set.
-fn flags(set: [Size], count: Size) -> List<Bool> {
-  proved require are_below(set, count)
-  claim result.size == count and every group in 0..count { result[group] == set.has(group) }
+// Returns every position, or every group.
+pub fn all_below(limit: Size) -> List<Size> {
+  claim is_full_list(result, limit) and every number in 0..limit { result.has(number) }
 
-  var is_in_set = List.filled(count, false)
-  for group in set { is_in_set[group] = true }
-  is_in_set
+  all = List<Size>.filled_by(limit, number => number)
+  prove every number in 0..limit { all[number] == number and all.has(number) }
+  all
 }
 
 // The rest of this file defines terms for the claims.
@@ -288,9 +341,18 @@ spec fn are_links_for(links: [Link], needs: [Need], group_of: [Size]) -> Bool {
     }
 }
 
-spec fn are_latest_first(links: [Link], count: Int) -> Bool {
+spec fn are_earliest_first(links: [Link]) -> Bool {
   every j in 0..links.size {
-    links[j].from < count and every i in 0..j { links[i].from >= links[j].from }
+    every i in 0..j { links[i].from <= links[j].from }
+  }
+}
+
+// The links before a group's first one are just those from earlier groups.
+spec fn are_first_links(first_link: [Size], links: [Link], count: Int) -> Bool {
+  opaque
+
+  first_link.size == count + 1 and every group, first in first_link {
+    first <= links.size and every at, link in links { (at < first) == (link.from < group) }
   }
 }
 

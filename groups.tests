@@ -2,7 +2,7 @@ fn all_of(groups: Groups) -> List<Size> { List<Size>.filled_by(groups.count, gro
 
 fn members_in_order(size: Size, needs: [Need]) -> List<List<Size>> {
   groups = Groups.find(size, needs, [])
-  all_of(groups).map(group => groups.members([group]))
+  all_of(groups).map(group => groups.members([group], among: all_below(size)))
 }
 
 test "a circle of needs is one group, and comes after what it needs" {
