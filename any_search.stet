@@ -3,6 +3,7 @@
 
 part proofs/any_search
 
+import ./cause { is_quick_for_any_cause }
 import ./group_search { GroupSearch }
 import ./groups {
   Groups, Need, NoSuchPosition, are_all_inside, check_positions, in_order, is_outside,
@@ -146,6 +147,8 @@ pub fn AnySearch.trials(self) -> Int {
   claim every culprit in @start() {
     if is_lone_culprit(@history(), culprit) { result <= 2 * ceil_log2(@start().size) + 3 }
   }
+
+  claim is_quick_for_any_cause(@history(), @start(), @total())
 
   match self {
     :plain(search) => search.trials

@@ -20,7 +20,21 @@ pub spec fn Cause.explains(self, history: [Trial]) -> Bool {
   every trial in history { (trial.verdict is :failed) == @shows_in(trial.subset) }
 }
 
+// It fits all that a search of `start`, in a list of `total` changes, has been told.
+pub spec fn Cause.is_possible(self, history: [Trial], start: [Size], total: Int) -> Bool {
+  @is_below(total) and @shows_in(start) and @explains(history)
+}
+
 // The most trials that a cause may take. A list of one change still takes one.
 pub spec fn most_cause_trials(size: Int) -> Int {
   if size >= 2 { 6 * ceil_log2(size) } else { 1 }
+}
+
+// If a cause explains these trials, they're within the limit for the set that they started from.
+pub spec fn is_quick_for_any_cause(history: [Trial], start: [Size], total: Int) -> Bool {
+  opaque
+
+  every blamed: Cause {
+    if blamed.is_possible(history, start, total) { history.size <= most_cause_trials(start.size) }
+  }
 }

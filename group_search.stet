@@ -3,13 +3,16 @@
 
 part proofs/group_course, proofs/group_search
 
+import ./cause { Cause, is_quick_for_any_cause, most_cause_trials }
 import ./group_sweep {
   GroupSweep, can_drop_from_back, has_cleared, is_closing_in, most_group_trials, most_trials_grow,
-  sweep_keeps_closing_in, sweep_starts_closing_in, trials_to_close_in,
+  sweep_keeps_closing_in, sweep_starts_closing_in, trials_to_close_in, closing_in_is_quick,
+  has_to_stay, more_closes_in, trials_for_chunk,
 }
 import ./groups {
-  Groups, all_below, allowed_subset_is_complete, groups_are_no_more_than_members, is_shorter,
-  is_without, members_have_what_they_need, members_of_free_groups_are_free,
+  Groups, all_below, front_is_without_back, allowed_subset_is_complete,
+  groups_are_no_more_than_members, is_shorter, is_without, members_have_what_they_need,
+  members_of_free_groups_are_free,
 }
 import ./search { Trial, Verdict, is_full_list, is_in_order, is_lone_culprit, one_more }
 import ./sweep { ceil_log2 }
@@ -54,6 +57,8 @@ pub type GroupSearch {
   claim every culprit in @start {
     if is_lone_culprit(@history, culprit) { @trials <= 2 * ceil_log2(@start.size) + 3 }
   }
+  // So does one culprit with one missed need.
+  claim is_quick_for_any_cause(@history, @start, @groups.group_of.size)
 
 pub fn GroupSearch.new(take groups: Groups) -> GroupSearch {
   claim identical(result.groups, old groups) and result.history.size == 0
@@ -154,6 +159,10 @@ pub fn GroupSearch.report(edit self, verdict: Verdict) {
   }
 
   next = sweep.next(@groups, @left, was_dropped: verdict is :failed)
+  prove if verdict is :failed { remembers_suspects(@needed, next) } by {
+    drop_keeps_suspects(old @needed, @needed, Set.of(sweep.chunk()), sweep, next, @groups.count)
+  }
+
   @sweep = skip_known_chunks(next, @groups, @left, @needed, @history, @start)
   proof course_limits_trials(@history, @groups, @left, @sweep, @start)
 }

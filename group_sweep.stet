@@ -11,11 +11,12 @@
 // A repeat starts with a single group, since that usually still has to stay. If it doesn't, all
 // that it needed may go too, so a repeat's chunks double like any others.
 
-part proofs/group_culprit, proofs/group_trials
+part proofs/group_budget, proofs/group_culprit, proofs/group_trials
 
-import ./groups { Groups, is_shorter, is_without }
+import ./cause { Cause, most_cause_trials }
+import ./groups { Groups, front_is_without_back, is_shorter, is_without }
 import ./search { is_in_order }
-import ./sweep { ceil_log2 }
+import ./sweep { ceil_log2, log_grows }
 
 pub type GroupSweep {
   // The groups that the sweep has yet to pass. No group outside this set needs one that's in it.
@@ -24,7 +25,6 @@ pub type GroupSweep {
   stride: Size,
   // While it bisects, this many groups at the back are known not to go together. Otherwise it's 0.
   suspects: Size = 0,
-  is_repeat: Bool,
   pub readonly has_dropped: Bool = false,
 } where ahead.size >= 1 and stride >= 1 and suspects <= ahead.size
 
@@ -38,10 +38,7 @@ pub fn GroupSweep.first(groups: Groups, left: [Size]) -> GroupSweep? {
 
   claim most_group_trials(result, left.size) <= left.size * left.size
 
-  sweep = start(groups, left, is_repeat: false)
-  proof sums_make_a_square(left.size)
-  proof sums_grow(sweep?.ahead.size else 0, left.size)
-  sweep
+  start(groups, left, is_repeat: false)
 }
 
 // Returns the groups to try dropping.
@@ -64,27 +61,27 @@ pub fn GroupSweep.next(self, groups: Groups, left: [Size], was_dropped: Bool) ->
     }
   }
 
+  // The suspects are a chunk that stayed, less any part of it that has since been dropped.
+  claim if result is some(sweep) and sweep.suspected().size > 0 {
+    if was_dropped {
+      sweep.suspected() + @chunk() == @suspected()
+    } else {
+      sweep.suspected() == @chunk()
+    }
+  }
+
   claim most_group_trials(result, left.size)
     < most_group_trials(some(self), if was_dropped { left.size + 1 } else { left.size })
 
-  width = @width()
-  stride = @next_stride(was_dropped)
-  if not was_dropped and width > 1 { return GroupSweep { ..self, stride, suspects: width } }
-
   has_dropped = @has_dropped or was_dropped
-  ahead = if was_dropped {
-    copy @ahead[..@ahead.size - width]
-  } else {
-    groups.not_needed_by(@chunk(), @ahead)
-  }
-
-  proof sums_grow(ahead.size, @ahead.size - 1)
+  ahead = @next_ahead(groups, was_dropped)
+  proof is_shorter(ahead, left, groups.count, 0)
   if ahead.is_empty() {
     return if has_dropped { start(groups, left, is_repeat: true) } else { none }
   }
 
-  suspects = if was_dropped and @suspects > 0 { @suspects - width } else { 0 }
-  GroupSweep { ..self, ahead, stride, suspects, has_dropped }
+  (stride, suspects) = (@next_stride(was_dropped), @next_suspects(was_dropped))
+  GroupSweep { ahead, stride, suspects, has_dropped }
 }
 
 fn start(groups: Groups, left: [Size], is_repeat: Bool) -> GroupSweep? {
@@ -92,11 +89,26 @@ fn start(groups: Groups, left: [Size], is_repeat: Bool) -> GroupSweep? {
 
   ahead = groups.not_needed_by(groups.kept, left)
   if ahead.is_empty() { return none }
-  GroupSweep { stride: if is_repeat { 1 } else { half_of(ahead.size) }, ahead, is_repeat }
+  GroupSweep { stride: if is_repeat { 1 } else { half_of(ahead.size) }, ahead }
 }
 
 fn GroupSweep.width(self) -> Size {
   if @suspects > 0 { half_of(@suspects) } else { min(@stride, @ahead.size) }
+}
+
+fn GroupSweep.next_ahead(self, groups: Groups, was_dropped: Bool) -> List<Size> {
+  proved require was_dropped or is_in_order(@ahead, groups.count)
+
+  if was_dropped { return @ahead[..@ahead.size - @width()] }
+  if @width() > 1 { @ahead } else { groups.not_needed_by(@chunk(), @ahead) }
+}
+
+fn GroupSweep.next_suspects(self, was_dropped: Bool) -> Size {
+  if was_dropped {
+    return if @suspects > 0 { @suspects - @width() } else { 0 }
+  }
+
+  if @width() > 1 { @width() } else { 0 }
 }
 
 fn GroupSweep.next_stride(self, was_dropped: Bool) -> Size {
@@ -108,6 +120,8 @@ fn GroupSweep.next_stride(self, was_dropped: Bool) -> Size {
 fn half_of(count: Size) -> Size { (count + 1) / 2 }
 
 // The rest of this file defines terms for the claims.
+
+pub spec fn GroupSweep.suspected(self) -> [Size] { @ahead[@ahead.size - @suspects..] }
 
 // These are some of the set's groups, and none is kept or is needed by the rest of the set.
 pub spec fn can_drop_from_back(groups: Groups, part: [Size], set: [Size]) -> Bool {

@@ -137,7 +137,10 @@ pub fn Groups.members(self, set: [Size], among: [Size]) -> List<Size> {
   claim @are_members(result, set) and result.size <= among.size
 
   in_set = Marks.of(set, @count, lookups: among.size)
-  among.filter(at => in_set.has(@group_of[at]))
+  found = among.filter(at => in_set.has(@group_of[at]))
+  prove is_in_order(found, @group_of.size)
+  prove every at in among { found.has(at) == set.has(@group_of[at]) }
+  found
 }
 
 // Returns these positions, apart from those of the changes in the dropped groups.
@@ -166,12 +169,14 @@ pub fn Groups.with_all_needed(self, changes: [Size]) -> List<Size> {
 
   unneeded = @not_needed_by(staying, all)
   set = @without(unneeded, all)
-  subset = @members(set, among: all_below(@group_of.size))
 
   // The set has all that it needs, and only the changes' own groups can be free in it.
+  prove every group in staying { group < @count and all[group] == group and all.has(group) }
   prove every group in staying { set.has(group) }
   prove @is_complete(set)
   prove every group in set { own.has(group) or not @is_free(group, set) }
+
+  subset = @members(set, among: all_below(@group_of.size))
   proof subset_is_just_for_changes(self, changes, own, set, subset)
   subset
 }
@@ -210,6 +215,7 @@ pub fn Groups.free(self, set: [Size]) -> List<Size> {
 pub fn Groups.not_needed_by(self, staying: [Size], set: [Size]) -> List<Size> {
   proved require are_below(staying, @count), is_in_order(set, @count)
   claim never panics
+  claim terminates
   claim result.size <= set.size
   claim is_in_order(result, @count)
   claim every group in result { set.has(group) and not staying.has(group) }
@@ -238,7 +244,9 @@ pub fn Groups.not_needed_by(self, staying: [Size], set: [Size]) -> List<Size> {
     if held.has(group) { @mark_needs(group, edit held) }
   }
 
-  set.filter(group => not held.has(group))
+  rest = set.filter(group => not held.has(group))
+  prove every group in set { rest.has(group) == not held.has(group) }
+  rest
 }
 
 // Marks the groups that this one needs directly.

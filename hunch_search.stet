@@ -2,7 +2,8 @@
 // hunch's subset. Otherwise it runs as it would have, and knows nothing of the hunch.
 
 import ./any_search { AnySearch }
-import ./groups { NoSuchPosition, are_all_inside, is_outside }
+import ./cause { Cause, most_cause_trials }
+import ./groups { NoSuchPosition, all_in_order_is_full, are_all_inside, is_outside }
 import ./search { Trial, Verdict, is_full_list, is_in_order, is_lone_culprit, one_more }
 import ./sweep { ceil_log2 }
 import ./ties { has_what_it_needs }
@@ -63,7 +64,12 @@ pub fn HunchSearch.new(take search: AnySearch, suspects: [Int]) -> HunchSearch
   if suspects.is_empty() { return HunchSearch.without_hunch(search) }
 
   hunch = search.subset_for(suspects)
-  if hunch.size == search.total() { return HunchSearch.without_hunch(search) }
+  if hunch.size == search.total() {
+    proof all_in_order_is_full(hunch, size)
+    prove hunch == range_list(0, size)
+    return HunchSearch.without_hunch(search)
+  }
+
   HunchSearch { search, hunch, stage: :waiting }
 }
 
@@ -158,6 +164,19 @@ pub spec fn HunchSearch.exact_trials(self) -> Int {
     if is_lone_culprit(@history, culprit) {
       result <= 2 * ceil_log2(size) + extra + if @search is :plain(_) { 1 } else { 3 }
     }
+  }
+
+  claim every blamed: Cause {
+    if blamed.is_below(@search.total()) and blamed.explains(@history) {
+      result <= most_cause_trials(size) + extra
+    }
+  } by {
+    prove blamed.explains(@search.history())
+    prove if not @has_failed() {
+      every at in 0..@search.total() { @search.start()[at] == at and @search.start().has(at) }
+    }
+
+    prove blamed.is_possible(@search.history(), @search.start(), @search.total())
   }
 
   @search.trials() + if @stage is :judged(_) { 1 } else { 0 }

@@ -8,10 +8,13 @@ const flags_per_lookup = 64
 
 // Marks these groups, out of `count`. The caller is going to look up about `lookups` groups.
 pub fn Marks.of(marked: [Size], count: Size, lookups: Size) -> Marks {
-  proved require every group in marked { group < count }
+  proved require count <= 1 << 30, every group in marked { group < count }
   claim result.covers(count) and every group in 0..count { result.has(group) == marked.has(group) }
 
-  if lookups < count / flags_per_lookup {
+  claim never panics
+  claim terminates
+
+  if max(lookups, marked.size) < count / flags_per_lookup {
     :set(Set.of(marked))
   } else {
     :flags(flags(marked, count))
@@ -38,7 +41,7 @@ pub fn Marks.add(edit self, group: Size) {
 
 // Returns a flag for each group, which says whether it's marked.
 pub fn flags(marked: [Size], count: Size) -> List<Bool> {
-  proved require every group in marked { group < count }
+  proved require count <= 1 << 30, every group in marked { group < count }
   claim result.size == count and every group in 0..count { result[group] == marked.has(group) }
 
   var is_marked = List.filled(count, false)

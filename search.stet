@@ -1,9 +1,10 @@
 // The search itself. It knows the items only by their positions in the full list.
 
-part proofs/lone_culprit
+part proofs/lone_culprit, proofs/missed_need
 
+import ./cause { Cause, is_quick_for_any_cause, most_cause_trials }
 import ./needed { Needed }
-import ./sweep { Chunk, Sweep, ceil_log2, most_trials }
+import ./sweep { Chunk, Sweep, ceil_log2, log_grows, most_trials }
 
 pub type Verdict =
   // The subset shows the failure that's being narrowed down.
@@ -56,6 +57,9 @@ pub type Search {
     if is_lone_culprit(@history, culprit) { @trials <= 2 * ceil_log2(@start.size) + 1 }
   }
   claim is_on_course(@history, @current, @sweep, @start.size)
+  // So does one culprit with one missed need.
+  claim is_quick_for_any_cause(@history, @start, @total)
+  claim is_on_course_for_causes(@history, @current, @sweep, @start, @total)
 
 pub fn Search.new(size: Size) -> Search {
   claim result.total == size and is_full_list(result.current, size) and result.history.size == 0
@@ -71,6 +75,7 @@ pub fn Search.inside(take subset: List<Size>, total: Size) -> Search {
   claim result.start == old subset and result.current == old subset
 
   sweep = Sweep.first(subset.size)
+  proof causes_start_on_course(subset, total)
   Search { total, start: proof_only(subset), current: subset, sweep, needed: Needed.new() }
 }
 
@@ -125,6 +130,7 @@ pub fn Search.report(edit self, verdict: Verdict) {
   sweep = @sweep else never
   chunk = sweep.chunk()
   proof trial_stays_on_course(@history, @current, sweep, @total, @start.size, verdict)
+  proof trial_keeps_causes_on_course(@history, @current, sweep, @start, @total, verdict)
   @history = proof_only(@history + [Trial { subset: chunk.cut_from(@current), verdict }])
   if verdict is :failed {
     @current.remove_range(chunk.start, chunk.end)
@@ -152,12 +158,15 @@ pub fn Search.report(edit self, verdict: Verdict) {
     invariant @trials + most_trials(@sweep, @current.size) <= @start.size * @start.size
     invariant singles_are_needed(@needed, @sweep, @current.size)
     invariant is_on_course(@history, @current, @sweep, @start.size)
+    invariant is_on_course_for_causes(@history, @current, @sweep, @start, @total)
 
     proof skip_stays_on_course(@history, @current, ahead, @total, @start.size)
+    proof skip_keeps_causes_on_course(@history, @current, ahead, @start, @total)
     @sweep = ahead.next(@current.size, was_dropped: false)
   }
 
   proof course_limits_trials(@history, @current, @sweep, @start)
+  proof course_is_quick(@history, @current, @sweep, @start, @total)
 }
 
 // This is a function of its own so that `never panics` can leave out just this overflow.

@@ -78,3 +78,8 @@ pub spec fn ceil_log2(size: Int) -> Int {
 
   if size <= 1 { 0 } else { 1 + ceil_log2((size + 1) / 2) }
 }
+
+pub proof fn log_grows(low: Int, high: Int) {
+  require low <= high
+  claim ceil_log2(low) <= ceil_log2(high)
+}

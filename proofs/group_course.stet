@@ -1,10 +1,10 @@
-// Why the search's verdicts keep its sweeps closing in on a lone culprit. group_culprit.stet counts
-// their chunks.
+// Why the search's verdicts keep its sweeps closing in on one culprit, with or without a missed
+// need. group_culprit.stet follows their chunks.
 
 part of group_search
 
-// For each change that could still be a lone culprit, the trials so far and those that it would
-// take to finish are within the limit for the set that the search started from.
+// For each cause that could still be the real one, the trials so far and those that it would take
+// to finish are within the limit for the set that the search started from.
 spec fn is_on_course(
   history: [Trial],
   groups: Groups,
@@ -14,25 +14,40 @@ spec fn is_on_course(
 ) -> Bool {
   opaque
 
-  every culprit in 0..groups.group_of.size {
-    if start.has(culprit) and is_lone_culprit(history, culprit) {
-      is_on_course_to(groups.group_of[culprit], history.size, groups, left, sweep, start.size)
+  every blamed: Cause {
+    if blamed.is_possible(history, start, groups.group_of.size) {
+      is_on_course_to(groups_of(blamed, groups), history.size, groups, left, sweep, start.size)
     }
   }
 }
 
 spec fn is_on_course_to(
-  group: Size,
+  blamed: Cause,
   trials: Int,
   groups: Groups,
   left: [Size],
   sweep: GroupSweep?,
   count: Int,
 ) -> Bool {
-  left.has(group)
-    and left.size <= count
-    and is_closing_in(groups, left, sweep, group)
-    and trials + trials_to_close_in(sweep, group, count) <= 2 * ceil_log2(count) + 3
+  blamed.shows_in(left)
+    and is_closing_in(
+      groups,
+      left,
+      sweep,
+      blamed,
+      count,
+      trials_to_close_in(blamed, count) - trials,
+    )
+}
+
+spec fn groups_of(blamed: Cause, groups: Groups) -> Cause {
+  require blamed.is_below(groups.group_of.size)
+
+  Cause {
+    culprit: groups.group_of[blamed.culprit],
+    needer: groups.group_of[blamed.needer],
+    needed: groups.group_of[blamed.needed],
+  }
 }
 
 proof fn search_starts_on_course(groups: Groups, left: [Size], start: [Size]) {
@@ -40,11 +55,19 @@ proof fn search_starts_on_course(groups: Groups, left: [Size], start: [Size]) {
   require groups.are_members(start, left), left.size <= start.size
   claim is_on_course([], groups, left, GroupSweep.first(groups, left), start)
 
-  // With no trials yet, any group could be the culprit's.
-  prove every group in left {
-    is_on_course_to(group, 0, groups, left, GroupSweep.first(groups, left), start.size)
+  prove every blamed: Cause {
+    if blamed.is_possible([], start, groups.group_of.size) {
+      is_on_course_to(
+        groups_of(blamed, groups),
+        0,
+        groups,
+        left,
+        GroupSweep.first(groups, left),
+        start.size,
+      )
+    }
   } by {
-    sweep_starts_closing_in(groups, left, group, start.size)
+    sweep_starts_closing_in(groups, left, groups_of(blamed, groups), start.size)
   }
 }
 
@@ -66,7 +89,7 @@ proof fn trial_stays_on_course(
   require can_drop_from_back(groups, sweep.ahead, left)
   require can_drop_from_back(groups, sweep.ahead[..sweep.ahead.size - sweep.chunk().size], rest)
   require is_without(rest, left, sweep.chunk()), groups.are_members(subset, rest)
-  require is_on_course(history, groups, left, sweep, start)
+  require is_on_course(history, groups, left, sweep, start), trials_for_chunk(sweep) == 1
 
   claim is_on_course(
     history + [Trial { subset, verdict }],
@@ -76,10 +99,10 @@ proof fn trial_stays_on_course(
     start,
   )
 
-  prove every culprit in 0..groups.group_of.size {
-    if start.has(culprit) and is_lone_culprit(history + [Trial { subset, verdict }], culprit) {
+  prove every blamed: Cause {
+    if blamed.is_possible(history + [Trial { subset, verdict }], start, groups.group_of.size) {
       is_on_course_to(
-        groups.group_of[culprit],
+        groups_of(blamed, groups),
         history.size + 1,
         groups,
         later,
@@ -88,12 +111,16 @@ proof fn trial_stays_on_course(
       )
     }
   } by {
-    prove is_on_course_to(groups.group_of[culprit], history.size, groups, left, sweep, start.size)
-    sweep_keeps_closing_in(groups, left, later, sweep, groups.group_of[culprit], start.size)
+    own = groups_of(blamed, groups)
+    prove blamed.is_possible(history, start, groups.group_of.size)
+    prove is_on_course_to(own, history.size, groups, left, sweep, start.size)
+    prove (verdict is :failed) == own.shows_in(rest)
+    budget = trials_to_close_in(own, start.size) - history.size
+    sweep_keeps_closing_in(groups, left, later, sweep, verdict is :failed, own, start.size, budget)
   }
 }
 
-// A chunk that's skipped has been tried, so it has the culprit, and would have stayed anyway.
+// A chunk that's skipped has been tried, so it would have stayed anyway.
 proof fn skip_stays_on_course(
   history: [Trial],
   groups: Groups,
@@ -109,10 +136,10 @@ proof fn skip_stays_on_course(
   require is_on_course(history, groups, left, sweep, start)
   claim is_on_course(history, groups, left, sweep.next(groups, left, was_dropped: false), start)
 
-  prove every culprit in 0..groups.group_of.size {
-    if start.has(culprit) and is_lone_culprit(history, culprit) {
+  prove every blamed: Cause {
+    if blamed.is_possible(history, start, groups.group_of.size) {
       is_on_course_to(
-        groups.group_of[culprit],
+        groups_of(blamed, groups),
         history.size,
         groups,
         left,
@@ -121,8 +148,21 @@ proof fn skip_stays_on_course(
       )
     }
   } by {
-    prove sweep.chunk().has(groups.group_of[culprit])
-    sweep_keeps_closing_in(groups, left, left, sweep, groups.group_of[culprit], start.size)
+    own = groups_of(blamed, groups)
+    prove is_on_course_to(own, history.size, groups, left, sweep, start.size)
+    prove has_to_stay(sweep.chunk(), own, left)
+    budget = trials_to_close_in(own, start.size) - history.size
+    more_closes_in(groups, left, sweep, own, start.size, budget, trials_for_chunk(sweep))
+    sweep_keeps_closing_in(
+      groups,
+      left,
+      left,
+      sweep,
+      false,
+      own,
+      start.size,
+      budget + trials_for_chunk(sweep),
+    )
   }
 }
 
@@ -133,9 +173,24 @@ proof fn course_limits_trials(
   sweep: GroupSweep?,
   start: [Size],
 ) {
-  require is_in_order(start, groups.group_of.size)
+  spec total = groups.group_of.size
+
+  require is_in_order(start, total), history.size <= start.size * start.size
   require is_on_course(history, groups, left, sweep, start)
+
   claim every culprit in start {
     if is_lone_culprit(history, culprit) { history.size <= 2 * ceil_log2(start.size) + 3 }
+  } by {
+    lone = Cause { culprit, needer: culprit, needed: culprit }
+    prove lone.is_possible(history, start, total)
+    closing_in_is_quick(groups_of(lone, groups), start.size)
+  }
+
+  claim is_quick_for_any_cause(history, start, total)
+
+  prove every blamed: Cause {
+    if blamed.is_possible(history, start, total) { history.size <= most_cause_trials(start.size) }
+  } by {
+    closing_in_is_quick(groups_of(blamed, groups), start.size)
   }
 }

@@ -16,8 +16,8 @@ spec fn matches_history(
     and every chunk in needed { was_tried(chunk, groups, left, history) }
 }
 
-// The sweep only offers groups that can go, has left out no free one, and is closing in on any lone
-// culprit.
+// The sweep only offers groups that can go, has left out no free one, and is closing in on any
+// cause.
 spec fn is_sound(
   next: GroupSweep?,
   groups: Groups,
@@ -28,7 +28,14 @@ spec fn is_sound(
 ) -> Bool {
   (if next is some(sweep) { can_drop_from_back(groups, sweep.ahead, left) })
     and cleared_groups_are_needed(groups, left, next, needed)
+    and remembers_suspects(needed, next)
     and is_on_course(history, groups, left, next, start)
+}
+
+// So a bisection that comes down to one suspect needs no trial to confirm it.
+spec fn remembers_suspects(needed: [Set<Size>], next: GroupSweep?) -> Bool {
+  sweep = next else return true
+  sweep.suspected().size == 0 or remembers(needed, sweep.suspected())
 }
 
 spec fn remembers(needed: [Set<Size>], chunk: [Size]) -> Bool {
@@ -187,6 +194,34 @@ proof fn drop_keeps_memory(
       if is_rest_of(chunk, was, dropped) { was_tried(chunk, groups, later, history) }
     } by {
       stays_tried(groups, left, later, dropped, was, chunk, history)
+    }
+  }
+}
+
+proof fn drop_keeps_suspects(
+  earlier: [Set<Size>],
+  needed: [Set<Size>],
+  dropped: Set<Size>,
+  sweep: GroupSweep,
+  next: GroupSweep?,
+  count: Int,
+) {
+  require is_in_order(sweep.ahead, count), is_same_set(dropped, sweep.chunk())
+  require follows(needed, earlier, dropped), remembers_suspects(earlier, some(sweep))
+  require if next is some(later) and later.suspected().size > 0 {
+    later.suspected() + sweep.chunk() == sweep.suspected()
+  }
+
+  claim remembers_suspects(needed, next)
+
+  later = next else return
+  if later.suspected().size == 0 { return }
+  front_is_without_back(later.suspected(), sweep.chunk(), sweep.suspected(), count)
+  prove every was in earlier {
+    if is_same_set(was, sweep.suspected()) {
+      any chunk in needed {
+        is_rest_of(chunk, was, dropped) and is_same_set(chunk, later.suspected())
+      }
     }
   }
 }

@@ -9,33 +9,14 @@ pub spec fn most_group_trials(next: GroupSweep?, size: Int) -> Int {
 
   sweep = next else return 0
 
-  // Each repeat follows a drop, so it's shorter than the one before.
-  most_in_this_sweep(sweep) + sum_up_to(if sweep.has_dropped { size } else { size - 1 })
+  // A drop brings another sweep and wider chunks, and the square shrinks by enough to pay for both.
+  repeat = if sweep.has_dropped { max(size, 0) } else { 0 }
+  sweep.ahead.size + most_wide_chunks(sweep) + repeat + max(size - 1, 0) * max(size - 1, 0)
 }
 
-// To pass or drop one group, the first sweep takes at most one trial for each that's ahead.
-spec fn most_in_this_sweep(sweep: GroupSweep) -> Int {
-  claim result >= 1
-
-  ahead = sweep.ahead.size
-  if sweep.is_repeat { return ahead }
-  sum_up_to(ahead - 1) + if sweep.suspects > 1 { sweep.suspects - 1 } else { ahead }
-}
-
-spec fn sum_up_to(last: Int) -> Int {
-  decreases max(last, 0)
-  claim result >= 0
-
-  if last <= 0 { 0 } else { last + sum_up_to(last - 1) }
-}
-
-proof fn sums_grow(low: Int, high: Int) {
-  claim if low <= high { sum_up_to(low) <= sum_up_to(high) }
-}
-
-proof fn sums_make_a_square(size: Int) {
-  require size >= 0
-  claim sum_up_to(size) + sum_up_to(size - 1) == size * size
+// A limit on the chunks of several groups that are offered, if nothing more is dropped.
+spec fn most_wide_chunks(sweep: GroupSweep) -> Int {
+  max(sweep.suspects - 2, 0) + max(2 * sweep.stride - 3, 0)
 }
 
 pub proof fn most_trials_grow(sweep: GroupSweep, low: Int, high: Int) {

@@ -24,6 +24,11 @@ proof fn both_are_in_sum(first: [Size], second: [Size], sum: [Size]) {
   claim every group in sum { first.has(group) or second.has(group) }
 }
 
+pub proof fn front_is_without_back(front: [Size], back: [Size], whole: [Size], limit: Int) {
+  require whole == front + back, is_in_order(whole, limit)
+  claim is_without(front, whole, back) and every group in back { whole.has(group) }
+}
+
 // If a complete set has no free group but these changes' own, its members are just those changes,
 // the kept ones and all that they need.
 proof fn subset_is_just_for_changes(
@@ -79,4 +84,15 @@ pub proof fn is_shorter(later: [Size], earlier: [Size], limit: Int, missing: Siz
     limit,
     missing,
   )
+}
+
+// A subset that's as long as the full list is the full list.
+pub proof fn all_in_order_is_full(positions: [Size], total: Int) {
+  decreases positions.size
+  require is_in_order(positions, total), positions.size >= total >= 0
+  claim is_full_list(positions, total)
+
+  if positions.size > 0 {
+    all_in_order_is_full(positions[..positions.size - 1], total - 1)
+  }
 }
