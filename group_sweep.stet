@@ -14,9 +14,9 @@
 part proofs/group_budget, proofs/group_culprit, proofs/group_trials
 
 import ./cause { Cause, most_cause_trials }
-import ./groups { Groups, front_is_without_back, is_shorter, is_without }
+import ./groups { Groups, is_shorter, is_without }
 import ./search { is_in_order }
-import ./sweep { ceil_log2, log_grows }
+import ./sweep { ceil_log2 }
 
 pub type GroupSweep {
   // The groups that the sweep has yet to pass. No group outside this set needs one that's in it.

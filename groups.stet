@@ -170,10 +170,11 @@ pub fn Groups.with_all_needed(self, changes: [Size]) -> List<Size> {
   unneeded = @not_needed_by(staying, all)
   set = @without(unneeded, all)
 
-  // The set has all that it needs, and only the changes' own groups can be free in it.
+  // The set has all that it needs.
   prove every group in staying { group < @count and all[group] == group and all.has(group) }
-  prove every group in staying { set.has(group) }
   prove @is_complete(set)
+
+  // Only the changes' own groups can be free in it.
   prove every group in set { own.has(group) or not @is_free(group, set) }
 
   subset = @members(set, among: all_below(@group_of.size))
@@ -202,7 +203,6 @@ pub fn Groups.free(self, set: [Size]) -> List<Size> {
 
   var held = Marks.of(@kept, @count, lookups: set.size)
   for at, group in set {
-    invariant held.covers(@count)
     invariant every other in 0..@count { held.has(other) == not @is_free(other, set[..at]) }
 
     @mark_needs(group, edit held)
@@ -229,7 +229,6 @@ pub fn Groups.not_needed_by(self, staying: [Size], set: [Size]) -> List<Size> {
   // A group is settled by the time it's reached, since only later groups can need it.
   var held = Marks.of(staying, @count, lookups: set.size)
   for at, group in reverse set {
-    invariant held.covers(@count)
     invariant every other in staying { held.has(other) }
     invariant every link in @links {
       if set[at..].has(link.from) and held.has(link.from) { held.has(link.to) }
@@ -260,7 +259,6 @@ fn Groups.mark_needs(self, group: Size, edit held: Marks) {
 
   own = @links[@first_link[group]..@first_link[group + 1]]
   for at, link in own {
-    invariant held.covers(@count)
     invariant every other in 0..@count {
       held.has(other) == ((old held).has(other) or any done in own[..at] { done.to == other })
     }
@@ -298,9 +296,7 @@ pub fn in_order(numbers: [Int], limit: Size) -> List<Size> {
 pub fn all_below(limit: Size) -> List<Size> {
   claim is_full_list(result, limit) and every number in 0..limit { result.has(number) }
 
-  all = List<Size>.filled_by(limit, number => number)
-  prove every number in 0..limit { all[number] == number and all.has(number) }
-  all
+  List<Size>.filled_by(limit, number => number)
 }
 
 // The rest of this file defines terms for the claims.

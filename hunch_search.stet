@@ -66,7 +66,6 @@ pub fn HunchSearch.new(take search: AnySearch, suspects: [Int]) -> HunchSearch
   hunch = search.subset_for(suspects)
   if hunch.size == search.total() {
     proof all_in_order_is_full(hunch, size)
-    prove hunch == range_list(0, size)
     return HunchSearch.without_hunch(search)
   }
 

@@ -13,5 +13,4 @@ pub proof fn same_ties_sort_alike(
   claim identical(sorted_set(copy kept), sorted_set(copy other_kept))
 
   same_members_sorted(sorted_needs(needs), sorted_needs(other_needs), (a, b) => a < b)
-  same_members_sorted(sorted_set(copy kept), sorted_set(copy other_kept), (a, b) => a < b)
 }

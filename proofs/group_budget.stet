@@ -52,15 +52,6 @@ spec fn repeat_trials(count: Int) -> Int {
   min(ceil_log2(count) + 2, count - 1) + trials_to_bisect(1, count)
 }
 
-proof fn first_sweep_can_finish(size: Int, stays: Int, count: Int) {
-  require 1 <= size <= count, 0 <= stays <= 2
-  claim can_finish(size, (size + 1) / 2, stays, count, first_sweep_trials(stays, count))
-
-  prove doublings_to_drop(size, (size + 1) / 2) <= 2 by {
-    unfold doublings_to_drop(size, (size + 1) / 2) 3
-  }
-}
-
 proof fn repeat_can_finish(size: Int, stays: Int, count: Int, budget: Int) {
   require 0 <= size < count, 0 <= stays <= 1, repeat_trials(count) <= budget
   claim can_finish(size, 1, stays, count, budget)
@@ -85,19 +76,6 @@ proof fn less_can_finish(
   doublings_shrink(size, stride, smaller, stride)
 }
 
-proof fn can_finish_after_drop(size: Int, stride: Int, stays: Int, count: Int, budget: Int) {
-  require can_finish(size, stride, stays, count, budget), size >= 1
-  claim budget >= 1
-  claim if size > stride {
-    can_finish(size - stride, min(2 * stride, size - stride), stays, count, budget - 1)
-  }
-
-  prove if size > stride {
-    doublings_to_drop(size - stride, min(2 * stride, size - stride))
-      == doublings_to_drop(size, stride) - 1
-  }
-}
-
 proof fn can_finish_after_stay(size: Int, stride: Int, stays: Int, count: Int, budget: Int) {
   require can_finish(size, stride, stays, count, budget), size >= 1, stays >= 1
   claim can_finish(
@@ -110,8 +88,6 @@ proof fn can_finish_after_stay(size: Int, stride: Int, stays: Int, count: Int, b
 
   half = (stride + 1) / 2
   doublings_shrink(size, stride, size - 1 - half, 2 * half)
-  prove doublings_to_drop(size - 1, half) <= doublings_to_drop(size, stride) + 1
-  log_grows(min(stride, size), widest_chunk(count))
 }
 
 proof fn doublings_shrink(size: Int, stride: Int, smaller: Int, wider: Int) {

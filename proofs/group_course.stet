@@ -112,9 +112,7 @@ proof fn trial_stays_on_course(
     }
   } by {
     own = groups_of(blamed, groups)
-    prove blamed.is_possible(history, start, groups.group_of.size)
     prove is_on_course_to(own, history.size, groups, left, sweep, start.size)
-    prove (verdict is :failed) == own.shows_in(rest)
     budget = trials_to_close_in(own, start.size) - history.size
     sweep_keeps_closing_in(groups, left, later, sweep, verdict is :failed, own, start.size, budget)
   }
@@ -150,7 +148,6 @@ proof fn skip_stays_on_course(
   } by {
     own = groups_of(blamed, groups)
     prove is_on_course_to(own, history.size, groups, left, sweep, start.size)
-    prove has_to_stay(sweep.chunk(), own, left)
     budget = trials_to_close_in(own, start.size) - history.size
     more_closes_in(groups, left, sweep, own, start.size, budget, trials_for_chunk(sweep))
     sweep_keeps_closing_in(

@@ -170,9 +170,8 @@ pub proof fn closing_in_is_quick(blamed: Cause, count: Int) {
     trials_to_close_in(blamed, count) <= 2 * ceil_log2(count) + 3
   }
 
-  prove if count >= 3 { ceil_log2(widest_chunk(count)) == ceil_log2(count) - 1 } by {
-    unfold ceil_log2(count) 2
-  }
+  // With L = ceil_log2(count), a bisection takes L - 1 trials, so the budget is at most 4L + 6.
+  prove if count >= 3 { ceil_log2(widest_chunk(count)) == ceil_log2(count) - 1 }
 }
 
 pub proof fn sweep_starts_closing_in(groups: Groups, left: [Size], blamed: Cause, count: Int) {
@@ -194,7 +193,6 @@ pub proof fn sweep_starts_closing_in(groups: Groups, left: [Size], blamed: Cause
   }
 
   (size, budget) = (sweep.ahead.size, first_sweep_trials(most, count))
-  first_sweep_can_finish(size, most, count)
   less_can_finish(
     size,
     sweep.stride,
@@ -205,7 +203,6 @@ pub proof fn sweep_starts_closing_in(groups: Groups, left: [Size], blamed: Cause
     count_of(sweep.ahead, blamed.culprit, other),
     budget,
   )
-  prove is_sweeping(groups, left, sweep, blamed.culprit, other, count, budget)
 }
 
 pub proof fn more_closes_in(
@@ -247,9 +244,6 @@ pub proof fn sweep_keeps_closing_in(
   (culprit, held) = (blamed.culprit, also_held(blamed, left))
   if is_confirming(groups, left, sweep, culprit, held, budget) {
     last_is_free(groups, left, sweep.ahead, culprit, held)
-    prove sweep.chunk() == [sweep.ahead[sweep.ahead.size - 1]]
-    prove not was_dropped
-    sweep_keeps_confirming(groups, later, sweep, culprit, held, budget)
     return
   }
 
@@ -282,19 +276,8 @@ pub proof fn sweep_keeps_closing_in(
 
   if rest.size > 0 {
     prove next is some(ongoing)
-      and is_sweeping(
-        groups,
-        later,
-        ongoing,
-        culprit,
-        other,
-        count,
-        budget - afterwards - trials_for_chunk(sweep),
-      )
-    prove next is some(ongoing)
       and (ongoing.suspects == 0 or has_to_stay(ongoing.suspected(), blamed, later))
   } else if was_dropped or sweep.has_dropped {
-    prove rest == []
     repeat_closes_in(groups, later, blamed, other, count, budget - trials_for_chunk(sweep))
   }
 }
@@ -305,23 +288,6 @@ proof fn last_is_free(groups: Groups, left: [Size], ahead: [Size], one: Size, ot
     can_drop_from_back(groups, ahead, left),
     has_only_passed(groups, left, [], one, other)
   claim ahead[ahead.size - 1] == one or ahead[ahead.size - 1] == other
-}
-
-proof fn sweep_keeps_confirming(
-  groups: Groups,
-  left: [Size],
-  sweep: GroupSweep,
-  one: Size,
-  other: Size,
-  budget: Int,
-) {
-  require is_step(groups, left, left, sweep, false),
-    is_confirming(groups, left, sweep, one, other, budget)
-  require sweep.chunk().has(one) or sweep.chunk().has(other)
-  claim budget >= 1
-  claim if sweep.next(groups, left, was_dropped: false) is some(next) {
-    is_confirming(groups, left, next, one, other, budget - 1)
-  }
 }
 
 proof fn step_passes_no_others(
@@ -359,12 +325,6 @@ proof fn other_suspects_stay(
       and also_held(blamed, left) == blamed.needed
   claim sweep.next(groups, later, was_dropped: true) is some(next)
     and has_to_stay(next.suspected(), blamed, later)
-
-  prove sweep.suspects > 1
-
-  next = sweep.next(groups, later, was_dropped: true) else return
-  front_is_without_back(next.suspected(), sweep.chunk(), sweep.suspected(), groups.count)
-  prove every group in next.suspected() { sweep.next_ahead(groups, true).has(group) }
 }
 
 // `stays` groups that are ahead may have to stay before the step, and `fewer` after it.
@@ -405,23 +365,9 @@ proof fn step_ends_within(
 
   (size, stride, width) = (sweep.ahead.size, sweep.stride, sweep.chunk().size)
   rest = sweep.next_ahead(groups, was_dropped).size
-  if was_dropped and sweep.suspects == 0 {
-    can_finish_after_drop(size, stride, stays, count, budget)
-    if rest > 0 {
-      less_can_finish(
-        rest,
-        min(2 * stride, rest),
-        stays,
-        count,
-        budget - 1,
-        rest,
-        fewer,
-        budget - 1,
-      )
-    }
 
-    return
-  }
+  // A chunk that's dropped whole uses up one doubling.
+  if was_dropped and sweep.suspects == 0 { return }
 
   // The sweep is on its way to a group that stays, and will have this stride and budget after it.
   if sweep.suspects == 0 { can_finish_after_stay(size, stride, stays, count, budget) }
@@ -445,7 +391,6 @@ proof fn step_ends_within(
     )
   } else {
     suspects = if was_dropped { sweep.suspects - width } else { width }
-    log_grows(suspects, width)
     less_can_finish(
       size - 1,
       later_stride,
@@ -476,10 +421,9 @@ proof fn repeat_closes_in(
 
   sweep = start(groups, left, is_repeat: true) else return
   culprit = blamed.culprit
-  if also_held(blamed, left) == other {
-    prove is_confirming(groups, left, sweep, culprit, other, budget)
-  } else {
+
+  // If the other group is still held, the repeat only confirms. Otherwise it's a second sweep.
+  if also_held(blamed, left) != other {
     repeat_can_finish(sweep.ahead.size, count_of(sweep.ahead, culprit, culprit), count, budget - 1)
-    prove is_sweeping(groups, left, sweep, culprit, culprit, count, budget - 1)
   }
 }

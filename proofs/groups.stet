@@ -47,8 +47,6 @@ proof fn subset_is_just_for_changes(
     if groups.ties().is_free(change, subset) {
       any suspect in changes { groups.ties().are_grouped(change, suspect) }
     }
-  } by {
-    members_of_free_groups_are_free(groups, set, subset, change)
   }
 }
 

@@ -95,11 +95,7 @@ proof fn sweep_keeps_quartering(
   prove was_dropped
     or tried.has(blamed.culprit) and not subset.has(blamed.culprit)
     or tried.has(blamed.needed) and not subset.has(blamed.needed)
-  prove if chunk.start == 0 { later.size <= 2 * sweep.width }
   log_grows((min(sweep.width, later.size) + 1) / 2, (sweep.width + 1) / 2)
-  prove if sweep.next(later.size, was_dropped) is some(next) {
-    trials_to_quarter(next, later.size) < trials_to_quarter(sweep, current.size)
-  }
 }
 
 proof fn trial_keeps_causes_on_course(
@@ -125,7 +121,6 @@ proof fn trial_keeps_causes_on_course(
       is_quartering(next, later, blamed, budget - 1)
     }
   } by {
-    prove blamed.is_possible(history, start, total)
     sweep_keeps_quartering(current, sweep, verdict is :failed, blamed, total, budget)
   }
 }
