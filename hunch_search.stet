@@ -159,6 +159,7 @@ pub spec fn HunchSearch.exact_trials(self) -> Int {
   spec extra = extra_trials(@hunch)
 
   claim result == @history.size and result <= size * size + extra
+  claim if not @is_finished() { result < @search.total() * @search.total() + extra }
   claim every culprit in 0..@search.total() {
     if is_lone_culprit(@history, culprit) {
       result <= 2 * ceil_log2(size) + extra + if @search is :plain(_) { 1 } else { 3 }

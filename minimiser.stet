@@ -193,6 +193,8 @@ pub fn minimise_with_needs<T: Copy, E>(
       any ask(_, asked, _) returned verdict { asked == trial.subset and verdict == trial.verdict }
     }
 
+    // There's room for this trial, even if the judge fails and it's never reported.
+    prove ask.calls.size < items.size * items.size + extra_trials(hunch)
     narrowing.report(ask(items, positions, judge))
   }
 
