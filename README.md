@@ -54,8 +54,10 @@ demo/main.stet is a whole program, which finds the 3 records in 1,000 that crash
 
 ## Saying which changes need which
 If you know that one change doesn't build without another, or that a header has to stay, say so, and no trial is spent on a subset that can't work. `minimise_with_needs` and `Minimiser.with_needs` take these two lists, and you can leave out either:
-- `needs` has pairs of positions, counted from 0, where the first change needs the second. Either may come first in the list, and needs may form circles. A repeated need, or a change that needs itself, makes no difference.
+- `needs` has pairs of positions, counted from 0, where the first change needs the second. Either may come first in the list, and needs may form circles. A change that needs itself makes no difference.
 - `kept` has the positions of changes that must be in every subset.
+
+The order of either list, and any repeats in it, make no difference to what's proposed.
 
 ```stet
 fn explain_failure() {
@@ -79,8 +81,8 @@ fn explain_failure() {
 
 Every proposal, and the current set, has the kept changes and everything that its changes need, in the original order. Changes that need each other, directly or through others, form a *group*, and any other change is a group by itself. A group is *free* in a set if none of its changes is kept, and no other change in that set needs one of them. The search ends once it has tried dropping each single free group of the current set, with no failure. The rest of the result is only there because it's kept or needed, so look at `free()` first. Progress still counts changes, and not groups.
 
-- **Trials.** A lone culprit among n changes takes at most 2⌈log₂ n⌉ + 3, whatever the needs and the list's order. The result is that change, the kept ones and all that those need. No search takes more than n². A hunch may add one to each.
-- **Time.** Each trial goes through the changes and the needs. With one culprit and a quick judge, 100,000 changes and 200,000 needs take about a tenth of a second.
+- **Trials.** A lone culprit among n changes takes at most 2⌈log₂ n⌉ + 3, whatever the needs and the list's order. The result is that change, the kept ones and all that those need. If you've missed one need, so that a subset that breaks it passes or is unresolved, one culprit takes at most 6⌈log₂ n⌉, for n of two or more. No search takes more than n². A hunch may add one to each.
+- **Time.** Starting goes through all the changes and sorts the needs. After that, each trial only goes through the current set and its needs, however long the full list is. With one culprit and a quick judge, 100,000 changes and 200,000 needs take about a tenth of a second.
 - **Memory.** It grows with the changes and the needs, and not with the trials. On top of a plain search's, allow 120 bytes for each change if there's one culprit, or 250 if there are several. Add 16 for each need (40 while it starts), and 250 for each free group of the result. Culprits at the end of the list cost the most. With a million changes and the culprit last, a whole program peaked at 24 MB, and at 109 MB with one change kept. It took 154 MB with 20 culprits there, and up to 182 MB with one culprit and two million needs.
 - **Give all the needs that you know.** This search splits the list in other places than the plain one does. So changes that only work together, and that it hasn't been told about, may be left in a result where the plain search happened to drop them.
 
@@ -127,6 +129,8 @@ These rules are proved for a `Minimiser` and for a whole search, whatever the ne
 - By the end, you've been asked about the result without each one of its free groups, and said that none of those fail. With no needs and nothing kept, that's each single item.
 - A list of n items takes at most n² trials, or one more with a hunch.
 - If a subset fails just when it has one particular item, the result is that item, the kept ones and all that those need. That takes at most 2⌈log₂ n⌉ + 3 trials, or one more with a hunch.
+- If a subset fails just when it has one particular item and doesn't break one need that you missed, a list of two or more takes at most 6⌈log₂ n⌉ trials, or one more with a hunch.
+- The same needs and kept changes give the same proposals, whatever their order and repeats, and with or without changes that need themselves.
 - With a hunch, the first proposal is the suspects, the kept changes and all that those need, unless there are no suspects or that's the whole list.
 - Once a hunch has failed, you're never shown a change outside its subset.
 - If your verdicts are repeatable, a wrong hunch gives the same result as no hunch, and costs at most one more trial.
@@ -153,6 +157,7 @@ For a whole search, these are proved too:
 - The groups come from Stet's `graph` library, before any trial. It may panic on more than 2^30 changes or needs, and isn't proved never to panic otherwise. That every group has a change, and comes after all those that it needs, is checked on every call.
 - For `minimise_with_needs`, the rules are proved of the verdicts that its search receives. That your judge's verdicts and failures get there unchanged is only tested. For `minimise`, that's proved too.
 - The rule about a wrong hunch is proved of the inner search that `Minimiser` and `minimise_with_needs` share. That they set it up in the same way with a hunch as without one is only tested.
+- The rule about order and repeats is proved of that inner search too, which starts in the same state either way. That the two calls make no other use of those lists is only tested.
 - The search only handles positions, so its proofs hold for any type of item. The step from positions to items is proved for Int and, apart from a whole search and `free()`, for Text. A whole search's own loop, and that nothing panics, are proved for Int.
 - Equal items count as different changes, so a list with duplicates can be shown subsets that look alike. If those trials are costly, have your judge remember its answers. If the list has copies of a lone culprit, the limit on its trials is tested but not proved.
 - The claims about what a judge is asked assume that it doesn't run a whole search itself. One that calls `minimise` is only tested.
@@ -164,9 +169,9 @@ For a whole search, these are proved too:
 
 ### What's only tested or checked
 - The progress line's wording, that an unresolved trial steers the search as a pass does, that the search remembers at most 3n ranges, and the trial counts for several culprits or for changes that build on each other are only tested.
-- With needs, these are only tested: that a list with no free group is finished from the start, that repeated needs make no difference, that memory stays linear, and which position a whole search names when it refuses one. The test of repeats only adds them at the end, and REVIEWS.md has a case where an earlier one changes the result.
+- With needs, these are only tested: that a list with no free group is finished from the start, that a long chain goes in few trials with several culprits or missed needs, that memory stays linear, and which position a whole search names when it refuses one.
 - With a hunch, these are only tested: that the proposals after a wrong one are the usual ones in the usual order, which position is named if several are outside the list, and that a whole search keeps to the lower limits after one that fails.
 - That `minimise_with_needs` asks just what a `Minimiser` would is only tested. So is its limit of 2⌈log₂ n⌉ + 1 with no needs and nothing kept.
-- test/readme.sh adds the package to a new project, and runs this page's examples there. test/importer.sh proves, builds and runs a program that has other item types and judges, a list of a million items, and one of 100,000 with 200,000 needs, which it times. It runs both sizes with hunches too. `stet test --scripts` runs both.
+- test/readme.sh adds the package to a new project, and runs this page's examples there. test/importer.sh proves, builds and runs a program that has other item types and judges, a list of a million items, and one of 100,000 with 200,000 needs, which it times. It runs both sizes with hunches too. test/timed.sh times a missed need among 100,000 changes, and small trials in a list of a million. `stet test --scripts` runs all three.
 - slow/prove_deps.sh proves all of the package's claims again in a project that adds it. It takes over a minute, so run it by hand after changing a proof.
 - The rule against reporting after the end is checked on every call.

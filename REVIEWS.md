@@ -1,4 +1,7 @@
 # Reviews
+Each review is of the commit that it names. Both bugs below have since been fixed, and so has the
+cost of a trial with a kept change. README.md has new figures for memory, and warns that a hunch may
+leave more.
 
 ## 2027-01-06, of 767b3e2
 One small bug. Nothing was found wrong with hunches.
