@@ -5,12 +5,12 @@ part proofs/group_course, proofs/group_search
 
 import ./cause { Cause, is_quick_for_any_cause, most_cause_trials }
 import ./group_sweep {
-  GroupSweep, can_drop_from_back, has_cleared, is_closing_in, most_group_trials, most_trials_grow,
-  sweep_keeps_closing_in, sweep_starts_closing_in, trials_to_close_in, closing_in_is_quick,
-  has_to_stay, more_closes_in, trials_for_chunk,
+  GroupSweep, can_drop_from_back, closing_in_is_quick, has_cleared, has_to_stay, is_closing_in,
+  more_closes_in, most_group_trials, most_trials_grow, sweep_keeps_closing_in,
+  sweep_starts_closing_in, trials_for_chunk, trials_to_close_in,
 }
 import ./groups {
-  Groups, all_below, front_is_without_back, allowed_subset_is_complete,
+  Groups, all_below, allowed_subset_is_complete, front_is_without_back,
   groups_are_no_more_than_members, is_shorter, is_without, members_have_what_they_need,
   members_of_free_groups_are_free,
 }

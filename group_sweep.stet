@@ -121,6 +121,7 @@ fn half_of(count: Size) -> Size { (count + 1) / 2 }
 
 // The rest of this file defines terms for the claims.
 
+// The groups that are being bisected, if any.
 pub spec fn GroupSweep.suspected(self) -> [Size] { @ahead[@ahead.size - @suspects..] }
 
 // These are some of the set's groups, and none is kept or is needed by the rest of the set.

@@ -10,7 +10,6 @@ const flags_per_lookup = 64
 pub fn Marks.of(marked: [Size], count: Size, lookups: Size) -> Marks {
   proved require count <= 1 << 30, every group in marked { group < count }
   claim result.covers(count) and every group in 0..count { result.has(group) == marked.has(group) }
-
   claim never panics
   claim terminates
 
@@ -22,10 +21,8 @@ pub fn Marks.of(marked: [Size], count: Size, lookups: Size) -> Marks {
 }
 
 pub fn Marks.has(self, group: Size) -> Bool {
-  proved require @covers(group + 1)
-
   match self {
-    :flags(is_marked) => is_marked[group]
+    :flags(is_marked) => group < is_marked.size and is_marked[group]
     :set(marked) => marked.has(group)
   }
 }
@@ -49,7 +46,7 @@ pub fn flags(marked: [Size], count: Size) -> List<Bool> {
   is_marked
 }
 
-// Any group below `count` can be marked, or looked up.
+// Any group below `count` can be marked.
 pub spec fn Marks.covers(self, count: Int) -> Bool {
   if self is :flags(is_marked) { count <= is_marked.size } else { true }
 }
