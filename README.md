@@ -83,7 +83,7 @@ Every proposal, and the current set, has the kept changes and everything that it
 
 - **Trials.** A lone culprit among n changes takes at most 2⌈log₂ n⌉ + 3, whatever the needs and the list's order. The result is that change, the kept ones and all that those need. If you've missed one need, so that a subset that breaks it passes or is unresolved, one culprit takes at most 6⌈log₂ n⌉, for n of two or more. No search takes more than n². A hunch may add one to each.
 - **Time.** Starting goes through all the changes and sorts the needs. After that, each trial only goes through the current set and its needs, however long the full list is. With one culprit and a quick judge, 100,000 changes and 200,000 needs take about a tenth of a second.
-- **Memory.** It grows with the changes and the needs, and not with the trials. On top of a plain search's, allow 120 bytes for each change if there's one culprit, or 250 if there are several. Add 16 for each need (40 while it starts), and 250 for each free group of the result. Culprits at the end of the list cost the most. With a million changes and the culprit last, a whole program peaked at 24 MB, and at 109 MB with one change kept. It took 154 MB with 20 culprits there, and up to 182 MB with one culprit and two million needs.
+- **Memory.** It grows with the changes and the needs, and not with the trials. On top of a plain search's, allow 120 bytes for each change if there's one culprit, or 250 if there are several. Add 16 for each need (40 while it starts), and 250 for each free group of the result. Culprits at the end of the list cost the most. With a million changes and the culprit last, a whole program peaked at 24 MB, and at 109 MB with one change kept. It took 154 MB with 20 culprits there, and about 180 MB with one culprit and two million needs.
 - **Give all the needs that you know.** This search splits the list in other places than the plain one does. So changes that only work together, and that it hasn't been told about, may be left in a result where the plain search happened to drop them.
 
 ## Trying your hunch first

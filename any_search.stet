@@ -3,7 +3,7 @@
 
 part proofs/any_search
 
-import ./cause { is_quick_for_any_cause }
+import ./cause { Cause, most_cause_trials }
 import ./group_search { GroupSearch }
 import ./groups {
   Groups, Need, NoSuchPosition, are_all_inside, check_positions, in_order, is_outside,
@@ -148,7 +148,11 @@ pub fn AnySearch.trials(self) -> Int {
     if is_lone_culprit(@history(), culprit) { result <= 2 * ceil_log2(@start().size) + 3 }
   }
 
-  claim is_quick_for_any_cause(@history(), @start(), @total())
+  claim every blamed: Cause {
+    if blamed.is_possible(@history(), @start(), @total()) {
+      result <= most_cause_trials(@start().size)
+    }
+  }
 
   match self {
     :plain(search) => search.trials
