@@ -122,3 +122,16 @@ test "a whole search stops if its judge fails on the hunch" {
 
   expect calls == 1
 }
+
+test "the empty subset is still tried after a hunch that fails" {
+  (search, seen) = driven(5, _ => :failed, hunch: [3])
+  expect seen == [[3], []] and search.current() == []
+}
+
+test "a hunch that has only one of two culprits is followed by the usual proposals" {
+  (plain, usual) = driven(10, subset => fails_if(subset.has(2) and subset.has(7)))
+  expect plain.current() == [2, 7] and usual.size == 15
+
+  (search, seen) = driven(10, subset => fails_if(subset.has(2) and subset.has(7)), hunch: [2, 3])
+  expect seen[0] == [2, 3] and seen[1..] == usual and search.current() == [2, 7]
+}

@@ -50,6 +50,11 @@ test "a missed need between two of four chains costs logarithmically many trials
   expect seen.size <= 60
 }
 
+test "what a culprit's missed need is for stays, with all that it needs" {
+  (search, _) = driven(8, subset => verdict_on(subset, [2], [(2, 6)]), [(6, 5)])
+  expect search.current() == [2, 5, 6] and search.progress().trials == 9
+}
+
 // Draws up to four long chains, which follow each other or are interleaved, with a few other needs
 // and kept changes. The list may be oldest first, newest first or shuffled.
 fn draw_model(edit rng: random.Rng) -> Model {

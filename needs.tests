@@ -201,3 +201,35 @@ test "a whole search asks just what a Minimiser would" (
   var left = copy verdicts
   _ = driven(size, needs, [], _ => left.pop() else :passed)
 }
+
+test "a list that's one circle is only tried without all of it" {
+  circle: List<Need> = [(0, 1), (1, 2), (2, 3), (3, 0)]
+  (stayed, seen) = caller.driven(4, _ => :passed, circle)
+  expect seen == [[]] and stayed.current() == [0, 1, 2, 3] and stayed.free() == [0, 1, 2, 3]
+
+  (emptied, seen_if_failed) = caller.driven(4, _ => :failed, circle)
+  expect seen_if_failed == [[]] and emptied.current() == []
+  expect "{emptied.progress()}" == "0 of 4 left after 1 trial"
+}
+
+test "a kept change keeps its whole group" {
+  (search, seen) = caller.driven(6, subset => fails_if(subset.has(2)), [(1, 4), (4, 1)], [4])
+  expect seen == [[0, 1, 2, 4], [1, 4], [0, 1, 4], [1, 2, 4]]
+  expect search.current() == [1, 2, 4] and search.free() == [2]
+}
+
+test "the whole list is left if no subset can be judged" {
+  (search, _) = caller.driven(5, _ => :unresolved, [(3, 1)], [0])
+  expect search.current() == [0, 1, 2, 3, 4] and search.free() == [2, 3, 4]
+  expect "{search.progress()}" == "5 of 5 left after 4 trials (4 unresolved)"
+}
+
+test "a culprit that a kept change needs leaves nothing free" {
+  (search, seen) = caller.driven(8, subset => fails_if(subset.has(2)), [(6, 2)], [6])
+  expect seen == [[0, 1, 2, 3, 6], [2, 6]]
+  expect search.current() == [2, 6] and search.free() == []
+}
+
+test "an empty list has no change that could need itself" {
+  expect Minimiser.with_needs(numbers(0), [(0, 0)]) fails NoSuchPosition { position: 0, .. }
+}
