@@ -1,9 +1,12 @@
-// Helpers for the tests that use the package as a caller does.
+// Helpers for playing the caller's part in a test.
 import ./minimiser { Minimiser, Need, Verdict, minimise_with_needs }
 
 pub fn fails_if(condition: Bool) -> Verdict {
   if condition { :failed } else { :passed }
 }
+
+// The failure of a judge that gives up.
+pub data OutOfTime {}
 
 pub fn numbers(size: Size) -> List<Int> { List<Int>.filled_by(size, number => number) }
 

@@ -1,3 +1,4 @@
+import ./caller { fails_if }
 import ./model { Model }
 
 data SeenTrial { subset: List<Size>, verdict: Verdict }
@@ -47,10 +48,6 @@ fn finish_checked(
   }
 
   (last_failing, trials)
-}
-
-fn fails_if(condition: Bool) -> Verdict {
-  if condition { :failed } else { :passed }
 }
 
 type SmallSize = Int where 0 <= it <= 20

@@ -1,5 +1,5 @@
 // Hunches, as a user of the package sees them.
-import ./caller { driven, fails_if, numbers }
+import ./caller { OutOfTime, driven, fails_if, numbers }
 import ./minimiser { Minimiser, Need, NoSuchPosition, Progress, Verdict, minimise_with_needs }
 
 test "a hunch is tried first, and becomes the current set if it fails" {
@@ -106,8 +106,6 @@ test "a hunch outside the list is refused after the other positions, and before 
 test "an empty list has nothing to suspect" {
   expect Minimiser.with_needs(numbers(0), hunch: [0]) fails NoSuchPosition { position: 0, .. }
 }
-
-data OutOfTime {}
 
 test "a whole search stops if its judge fails on the hunch" {
   var calls = 0

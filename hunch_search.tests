@@ -1,3 +1,4 @@
+import ./caller { fails_if }
 import ./model { Model }
 
 data SeenTrial { subset: List<Size>, verdict: Verdict }
@@ -52,10 +53,6 @@ fn check_hunch(model: Model, suspects: [Int], judge: fn([Size]) -> Verdict) -> (
   }
 
   (left, trials.size)
-}
-
-fn fails_if(condition: Bool) -> Verdict {
-  if condition { :failed } else { :passed }
 }
 
 test "a wrong hunch isn't proposed again when the search comes to it" {

@@ -1,9 +1,6 @@
 import sim
 import tasks
-
-fn fails_if(condition: Bool) -> Verdict {
-  if condition { :failed } else { :passed }
-}
+import ./caller { OutOfTime, fails_if }
 
 test "borrowed lines are narrowed down, in their original order" {
   var minimiser = Minimiser.new("open\nread\nseek\nclose\nstat\nflush".lines())
@@ -82,8 +79,6 @@ test "minimise gets past subsets that can't be judged" {
 
   expect left == [0, 1, 2, 3]
 }
-
-data OutOfTime {}
 
 test "minimise stops at its judge's first failure" {
   var calls = 0

@@ -54,13 +54,14 @@ pub fn Model.free_in(self, set: [Size]) -> List<Size> {
 }
 
 // The most trials that one culprit may take, which is 2 * ceil(log2 size) + 3.
-pub fn Model.culprit_limit(self) -> Int { 2 * @halvings() + 3 }
+pub fn Model.culprit_limit(self) -> Int { 2 * halvings(@size) + 3 }
 
 // The most that it may take with one missed need, in a list of two or more.
-pub fn Model.missed_need_limit(self) -> Int { 6 * @halvings() }
+pub fn Model.missed_need_limit(self) -> Int { 6 * halvings(@size) }
 
-fn Model.halvings(self) -> Int {
-  var halvings = 0
-  while (1 << halvings) < @size { halvings += 1 }
-  halvings
+// The number of times that a list of this size can be halved, rounding up, before one item is left.
+pub fn halvings(size: Size) -> Int {
+  var count = 0
+  while (1 << count) < size { count += 1 }
+  count
 }

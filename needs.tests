@@ -1,11 +1,7 @@
 // Needs and kept changes, as a user of the package sees them.
 import random
-import ./caller { fails_if, numbers }
+import ./caller { OutOfTime, driven, fails_if, numbers }
 import ./minimiser { Minimiser, Need, NoSuchPosition, Progress, Verdict, minimise_with_needs }
-
-fn driven(size: Size, needs: [Need], kept: [Int], judge: fn([Int]) -> Verdict) -> Minimiser<Int> {
-  caller.driven(size, judge, needs, kept).0
-}
 
 test "no trial is spent on a subset that lacks what it needs" {
   edits: List<Text> = ["fix typo", "add cache", "rename", "use cache", "reuse keys", "tidy"]
@@ -24,41 +20,34 @@ test "no trial is spent on a subset that lacks what it needs" {
 
 test "pairs that only build together are dropped together" {
   needs = numbers(40).flat_map(i => [(i, i + 100), (i + 100, i)])
-  search = driven(200, needs, [], subset => fails_if(subset.has(7)))
+  (search, _) = driven(200, subset => fails_if(subset.has(7)), needs)
   expect search.current() == [7, 107] and search.free() == [7, 107]
   expect search.progress().trials <= 19
 }
 
 test "a header stays, and records of three lines stay whole" {
   needs = numbers(301)[1..].map(line => (line, if line % 3 == 0 { line - 2 } else { line + 1 }))
-  search = driven(301, needs, [0], subset => fails_if(subset.has(125)))
+  (search, _) = driven(301, subset => fails_if(subset.has(125)), needs, [0])
   expect search.current() == [0, 124, 125, 126] and search.free() == [124, 125, 126]
   expect search.progress() is Progress { total: 301, remaining: 4, trials: 0..=21, unresolved: 0 }
 }
 
 test "a history that's newest first is cheap once its needs are given" {
-  search = driven(1000, numbers(998).map(i => (i, i + 2)), [], subset => fails_if(subset.has(400)))
+  needs = numbers(998).map(i => (i, i + 2))
+  (search, _) = driven(1000, subset => fails_if(subset.has(400)), needs)
   expect search.current() == numbers(300).map(i => 400 + 2 * i) and search.free() == [400]
   expect search.progress().trials <= 23
 }
 
 test "a change is tried for itself once what needed it has gone" {
-  var seen = List<List<Int>>()
-  search = driven(8, [(5, 0)], [], subset => {
-    seen.push(subset)
-    fails_if(subset.has(0) and subset.has(4))
-  })
-
+  (search, seen) = driven(8, subset => fails_if(subset.has(0) and subset.has(4)), [(5, 0)])
   expect search.current() == [0, 4] and search.free() == [0, 4]
   expect seen.count(subset => subset == [0]) == 1 and seen.count(subset => subset == [4]) == 1
 }
 
 test "a kept change stays even if every subset fails" {
-  search = driven(3, [], [0], subset => {
-    expect not subset.is_empty()
-    :failed
-  })
-
+  (search, seen) = driven(3, _ => :failed, kept: [0])
+  expect seen.all(subset => not subset.is_empty())
   expect search.current() == [0] and search.free() == []
 }
 
@@ -91,8 +80,6 @@ test "a whole search refuses a position outside the list, and never calls its ju
   expect calls == 0
 }
 
-data OutOfTime {}
-
 test "a whole search stops at its judge's first failure" {
   var calls = 0
   expect minimise_with_needs(
@@ -110,13 +97,13 @@ test "a whole search stops at its judge's first failure" {
 
 test "a chain of 100,000 changes takes logarithmically many trials" {
   needs = numbers(100_000).flat_map(i => [(i, i - 1), (i, i - 2)]).filter(need => need.1 >= 0)
-  search = driven(100_000, needs, [], subset => fails_if(subset.has(61_803)))
+  (search, _) = driven(100_000, subset => fails_if(subset.has(61_803)), needs)
   expect search.current() == numbers(61_804) and search.free() == [61_803]
   expect search.progress().trials <= 37
 }
 
 test "a repeated need, or a change that needs itself, is accepted" {
-  search = driven(5, [(2, 2), (3, 1), (3, 1)], [], subset => fails_if(subset.has(3)))
+  (search, _) = driven(5, subset => fails_if(subset.has(3)), [(2, 2), (3, 1), (3, 1)])
   expect search.current() == [1, 3]
 }
 
@@ -137,8 +124,8 @@ test "the same needs blame the same change, however they're listed" {
   needs: List<Need> =
     each([(0, 2), (0, 1)], [(0, 2), (0, 1), (0, 2)], [(2, 2), (0, 2), (0, 1), (0, 1)])
 
-  (usual, usual_seen) = caller.driven(3, blame_1_or_2, [(0, 1), (0, 2)])
-  (search, seen) = caller.driven(3, blame_1_or_2, needs)
+  (usual, usual_seen) = driven(3, blame_1_or_2, [(0, 1), (0, 2)])
+  (search, seen) = driven(3, blame_1_or_2, needs)
   expect usual.current() == [1] or usual.current() == [2]
   expect search.current() == usual.current() and seen == usual_seen
 }
@@ -199,33 +186,33 @@ test "a whole search asks just what a Minimiser would" (
 ) {
   needs = pairs.first_items(size).map(pair => (Int(pair.0) % size, Int(pair.1) % size))
   var left = copy verdicts
-  _ = driven(size, needs, [], _ => left.pop() else :passed)
+  _ = driven(size, _ => left.pop() else :passed, needs)
 }
 
 test "a list that's one circle is only tried without all of it" {
   circle: List<Need> = [(0, 1), (1, 2), (2, 3), (3, 0)]
-  (stayed, seen) = caller.driven(4, _ => :passed, circle)
+  (stayed, seen) = driven(4, _ => :passed, circle)
   expect seen == [[]] and stayed.current() == [0, 1, 2, 3] and stayed.free() == [0, 1, 2, 3]
 
-  (emptied, seen_if_failed) = caller.driven(4, _ => :failed, circle)
+  (emptied, seen_if_failed) = driven(4, _ => :failed, circle)
   expect seen_if_failed == [[]] and emptied.current() == []
   expect "{emptied.progress()}" == "0 of 4 left after 1 trial"
 }
 
 test "a kept change keeps its whole group" {
-  (search, seen) = caller.driven(6, subset => fails_if(subset.has(2)), [(1, 4), (4, 1)], [4])
+  (search, seen) = driven(6, subset => fails_if(subset.has(2)), [(1, 4), (4, 1)], [4])
   expect seen == [[0, 1, 2, 4], [1, 4], [0, 1, 4], [1, 2, 4]]
   expect search.current() == [1, 2, 4] and search.free() == [2]
 }
 
 test "the whole list is left if no subset can be judged" {
-  (search, _) = caller.driven(5, _ => :unresolved, [(3, 1)], [0])
+  (search, _) = driven(5, _ => :unresolved, [(3, 1)], [0])
   expect search.current() == [0, 1, 2, 3, 4] and search.free() == [2, 3, 4]
   expect "{search.progress()}" == "5 of 5 left after 4 trials (4 unresolved)"
 }
 
 test "a culprit that a kept change needs leaves nothing free" {
-  (search, seen) = caller.driven(8, subset => fails_if(subset.has(2)), [(6, 2)], [6])
+  (search, seen) = driven(8, subset => fails_if(subset.has(2)), [(6, 2)], [6])
   expect seen == [[0, 1, 2, 3, 6], [2, 6]]
   expect search.current() == [2, 6] and search.free() == []
 }

@@ -1,3 +1,6 @@
+import ./caller { fails_if }
+import ./model { halvings }
+
 data SeenTrial { subset: List<Size>, verdict: Verdict }
 
 // Runs a search to its end, and checks it against the spec's rules on the way. It keeps its own
@@ -32,10 +35,6 @@ fn run_checked(size: Size, judge: fn([Size]) -> Verdict) -> (List<Size>, List<Se
   }
 
   (last_failing, trials)
-}
-
-fn fails_if(condition: Bool) -> Verdict {
-  if condition { :failed } else { :passed }
 }
 
 test "an empty list needs no trials" { expect run_checked(0, _ => :failed) == ([], []) }
@@ -112,13 +111,6 @@ test "a subset isn't proposed again after the set around it has shrunk" {
   // Once 3 has gone, dropping 2 would give [0, 1] again.
   (_, others) = run_checked(4, subset => fails_if(subset.has(1) and subset.has(2)))
   expect others.map(trial => trial.subset) == [[0, 1], [2, 3], [0, 1, 2], [0, 2], [1, 2], [1], [2]]
-}
-
-// The number of times that a list of this size can be halved, rounding up, before one item is left.
-fn halvings(size: Size) -> Int {
-  var count = 0
-  while (1 << count) < size { count += 1 }
-  count
 }
 
 fn trials_to_find(culprits: [Size], size: Size) -> Int {
