@@ -1,53 +1,25 @@
+import ./any_search { AnySearch }
 import ./caller { fails_if }
+import ./checks { SeenTrial, run_checked, subsets_proposed, take_every_path }
 import ./model { Model }
-
-data SeenTrial { subset: List<Size>, verdict: Verdict }
 
 fn search_for(model: Model) -> GroupSearch {
   GroupSearch.new(Groups.find(model.size, model.needs, model.kept))
 }
 
-// Runs a search to its end, and checks it against the model on the way. It keeps its own record of
-// the trials, and uses none of the search's.
-fn run_checked(model: Model, judge: fn([Size]) -> Verdict) -> (List<Size>, List<SeenTrial>) {
-  finish_checked(search_for(model), model.full_list(), model, judge)
+fn run_grouped(model: Model, judge: fn([Size]) -> Verdict) -> (List<Size>, List<SeenTrial>) {
+  run_from(search_for(model), model, model.full_list(), judge)
 }
 
-fn finish_checked(
+// A search of groups takes at most n² trials, for the n changes that it starts from.
+fn run_from(
   take search: GroupSearch,
-  start: [Size],
   model: Model,
+  start: [Size],
   judge: fn([Size]) -> Verdict,
 ) -> (List<Size>, List<SeenTrial>) {
-  var trials = List<SeenTrial>(), last_failing = copy start
-  expect search.current == last_failing and search.free() == model.free_in(last_failing)
-  expect search.is_finished() == search.free().is_empty()
-
-  while search.proposal() is some(subset) {
-    expect not search.is_finished() and model.allows(subset)
-    expect subset.size < last_failing.size
-    expect subset == last_failing.filter(position => subset.has(position))
-    expect trials.all(trial => trial.subset != subset)
-
-    verdict = judge(subset)
-    search.report(verdict)
-    if verdict is :failed {
-      last_failing = subset
-      expect search.free() == model.free_in(last_failing)
-    }
-
-    trials.push(SeenTrial { subset, verdict })
-    expect search.current == last_failing
-    expect search.trials == trials.size
-    expect search.unresolved_trials == trials.count(trial => trial.verdict is :unresolved)
-  }
-
-  expect search.is_finished() and trials.size <= start.size * start.size
-  for rest in last_failing.filter_map(change => model.without_group(change, last_failing)) {
-    expect trials.any(trial => trial.subset == rest and trial.verdict is not :failed)
-  }
-
-  (last_failing, trials)
+  limit = start.size * start.size
+  run_checked(AnySearch.grouped(search), model, start, judge, running => running.trials() <= limit)
 }
 
 type SmallSize = Int where 0 <= it <= 20
@@ -61,7 +33,7 @@ test "the rules hold for any needs and verdicts" (
   verdicts: List<Verdict>,
 ) {
   var left = copy verdicts
-  _ = run_checked(Model.from_any(size, needs, kept), _ => left.pop() else :passed)
+  _ = run_grouped(Model.from_any(size, needs, kept), _ => left.pop() else :passed)
 }
 
 test "the rules hold for a search that starts inside a subset" (
@@ -74,19 +46,11 @@ test "the rules hold for a search that starts inside a subset" (
   start = model.with_all_needed(model.kept + List<Int>.filled_by(size / 3, at => 3 * at))
   var search = search_for(model), left = copy verdicts
   search.start_inside(start)
-  _ = finish_checked(search, start, model, _ => left.pop() else :passed)
+  _ = run_from(search, model, start, _ => left.pop() else :passed)
 }
 
-// Each run changes the last :passed of the run before to :failed, so every path is taken once.
 fn check_every_path(model: Model) {
-  var script = List<Verdict>()
-  loop {
-    var left = script.reversed()
-    script = run_checked(model, _ => left.pop() else :passed).1.map(trial => trial.verdict)
-    last_pass = script.find_last_where(verdict => verdict is :passed) else break
-    script.truncate(last_pass)
-    script.push(:failed)
-  }
+  take_every_path(script => run_grouped(model, _ => script.pop() else :passed).1)
 }
 
 test "the rules hold for every way that three changes can be tied, and their search can go" {
@@ -159,24 +123,14 @@ test "many culprits take linearly many trials" {
   expect trials_to_find(model.full_list().filter(at => at % gap == 0), model) <= 3 * 400
 }
 
-fn subsets_proposed(model: Model, verdicts: [Verdict]) -> List<List<Size>> {
-  var search = search_for(model), subsets = List<List<Size>>()
-  while search.proposal() is some(subset) {
-    search.report(verdicts.get(subsets.size) else :passed)
-    subsets.push(subset)
-  }
-
-  subsets
-}
-
 test "an unresolved trial steers the search as a pass does" (
   size: SmallSize,
   needs: Needs,
   verdicts: List<Verdict>,
 ) {
-  model = Model.from_any(size, needs, [])
+  search = AnySearch.grouped(search_for(Model.from_any(size, needs, [])))
   resolved = verdicts.map(verdict => fails_if(verdict is :failed))
-  expect subsets_proposed(model, verdicts) == subsets_proposed(model, resolved)
+  expect subsets_proposed(search, verdicts) == subsets_proposed(search, resolved)
 }
 
 test "a search inside a small part of a long list goes as it would for that part alone" (
@@ -188,7 +142,7 @@ test "a search inside a small part of a long list goes as it would for that part
   model = Model.from_any(size, needs, kept)
   var inside = search_for(Model { ..model, size: 2000 }), left = copy verdicts
   inside.start_inside(model.full_list())
-  _ = run_checked(model, subset => {
+  _ = run_grouped(model, subset => {
     expect inside.proposal() is some(proposal) and proposal == subset
     expect inside.free() == model.free_in(inside.current)
 

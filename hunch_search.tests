@@ -1,45 +1,23 @@
 import ./caller { fails_if }
+import ./checks { SeenTrial, run_checked }
 import ./model { Model }
 
-data SeenTrial { subset: List<Size>, verdict: Verdict }
-
-// Runs a search to its end, and checks it against the model on the way. It keeps its own record of
-// the trials, and uses none of the search's.
-fn run_checked(
+// A hunch may add one to the limit of n² trials.
+fn run_with_hunch(
   model: Model,
   suspects: [Int],
   judge: fn([Size]) -> Verdict,
 ) -> (List<Size>, List<SeenTrial>) {
-  var narrowing = HunchSearch.new(AnySearch.new(model.size, model.needs, model.kept), suspects)
-  var trials = List<SeenTrial>(), last_failing = model.full_list()
-  while narrowing.proposal() is some(subset) {
-    expect not narrowing.is_finished() and model.allows(subset)
-    expect subset.size < last_failing.size
-    expect subset == last_failing.filter(position => subset.has(position))
-    expect trials.all(trial => trial.subset != subset)
-
-    verdict = judge(subset)
-    narrowing.report(verdict)
-    if verdict is :failed { last_failing = subset }
-    trials.push(SeenTrial { subset, verdict })
-    expect narrowing.search.current() == last_failing
-    expect narrowing.trials() == trials.size
-    expect narrowing.unresolved_trials() == trials.count(trial => trial.verdict is :unresolved)
-  }
-
-  expect narrowing.is_finished() and narrowing.search.free() == model.free_in(last_failing)
-  for rest in last_failing.filter_map(change => model.without_group(change, last_failing)) {
-    expect trials.any(trial => trial.subset == rest and trial.verdict is not :failed)
-  }
-
-  (last_failing, trials)
+  narrowing = HunchSearch.new(AnySearch.new(model.size, model.needs, model.kept), suspects)
+  limit = model.size * model.size + if suspects.is_empty() { 0 } else { 1 }
+  run_checked(narrowing, model, model.full_list(), judge, running => running.trials() <= limit)
 }
 
 // Compares the searches with and without a hunch, for a repeatable judge. Returns the first one's
 // result, and its number of trials.
 fn check_hunch(model: Model, suspects: [Int], judge: fn([Size]) -> Verdict) -> (List<Size>, Int) {
-  (left, trials) = run_checked(model, suspects, judge)
-  (usual_left, usual_trials) = run_checked(model, [], judge)
+  (left, trials) = run_with_hunch(model, suspects, judge)
+  (usual_left, usual_trials) = run_with_hunch(model, [], judge)
   if model.hunch_for(suspects) is some(hunch) {
     expect trials[0].subset == hunch
     if judge(hunch) is :failed {
@@ -59,7 +37,7 @@ test "a wrong hunch isn't proposed again when the search comes to it" {
   // With no hunch, these are [0, 1], [2, 3], [2], [3] and [].
   wrong = each(Verdict.passed, :unresolved)
   for (suspects, expected) in [([0, 1], "01 23 2 3 "), ([2, 2], "2 01 23 3 ")] {
-    (left, trials) = run_checked(Model { size: 4 }, suspects, subset => {
+    (left, trials) = run_with_hunch(Model { size: 4 }, suspects, subset => {
       if subset.has(3) { :failed } else { wrong }
     })
 
@@ -69,12 +47,12 @@ test "a wrong hunch isn't proposed again when the search comes to it" {
 }
 
 test "a wrong hunch can be a search's only trial" {
-  (left, trials) = run_checked(Model { size: 2, kept: [0] }, [0], _ => :passed)
+  (left, trials) = run_with_hunch(Model { size: 2, kept: [0] }, [0], _ => :passed)
   expect left == [0, 1] and trials == [SeenTrial { subset: [0], verdict: :passed }]
 }
 
 test "a hunch that fails, and has no free group, ends the search" {
-  (left, trials) = run_checked(Model { size: 4, kept: [2] }, [2], _ => :failed)
+  (left, trials) = run_with_hunch(Model { size: 4, kept: [2] }, [2], _ => :failed)
   expect left == [2] and trials.size == 1
 }
 

@@ -1,6 +1,7 @@
 // Needs and kept changes, as a user of the package sees them.
 import random
 import ./caller { OutOfTime, driven, fails_if, numbers }
+import ./checks { subsets_proposed }
 import ./minimiser { Minimiser, Need, NoSuchPosition, Progress, Verdict, minimise_with_needs }
 
 test "no trial is spent on a subset that lacks what it needs" {
@@ -108,17 +109,6 @@ test "a repeated need, or a change that needs itself, is accepted" {
 }
 
 type SmallSize = Int where 1 <= it <= 20
-
-// Lists what a search proposes, given these verdicts and then passes.
-fn subsets_proposed(take search: Minimiser<Int>, verdicts: [Verdict]) -> List<List<Int>> {
-  var subsets = List<List<Int>>()
-  while search.proposal() is some(subset) {
-    search.report(verdicts.get(subsets.size) else :passed)
-    subsets.push(subset)
-  }
-
-  subsets
-}
 
 test "the same needs blame the same change, however they're listed" {
   needs: List<Need> =

@@ -1,58 +1,34 @@
+import ./any_search { AnySearch }
 import ./caller { fails_if }
-import ./model { halvings }
+import ./checks { SeenTrial, run_checked, subsets_proposed, take_every_path }
+import ./model { Model, halvings }
 
-data SeenTrial { subset: List<Size>, verdict: Verdict }
-
-// Runs a search to its end, and checks it against the spec's rules on the way. It keeps its own
-// record of the trials, and uses none of the search's.
-fn run_checked(size: Size, judge: fn([Size]) -> Verdict) -> (List<Size>, List<SeenTrial>) {
-  var search = Search.new(size), trials = List<SeenTrial>()
-  var last_failing = List<Size>.filled_by(size, position => position)
-  expect search.current == last_failing
-
-  while search.proposal() is some(subset) {
-    expect not search.is_finished()
-    expect subset.size < last_failing.size
-    expect subset == last_failing.filter(position => subset.has(position))
-    expect trials.all(trial => trial.subset != subset)
-
-    verdict = judge(subset)
-    search.report(verdict)
-    if verdict is :failed { last_failing = subset }
-    trials.push(SeenTrial { subset, verdict })
-    expect search.current == last_failing
-    expect search.trials == trials.size
-    expect search.unresolved_trials == trials.count(trial => trial.verdict is :unresolved)
-
-    // Its memory grows with the list, and not with the trials.
-    expect search.needed.chunks.size <= 3 * size
-  }
-
-  expect search.is_finished() and trials.size <= size * size
-  for dropped in last_failing {
-    rest = last_failing.filter(position => position != dropped)
-    expect trials.any(trial => trial.subset == rest and trial.verdict is not :failed)
-  }
-
-  (last_failing, trials)
+// A plain search takes at most n² trials, and its memory grows with the list and not with those.
+fn run_plain(size: Size, judge: fn([Size]) -> Verdict) -> (List<Size>, List<SeenTrial>) {
+  model = Model { size }
+  run_checked(AnySearch.plain(Search.new(size)), model, model.full_list(), judge, running => {
+    running is :plain(search)
+      and search.trials <= size * size
+      and search.needed.chunks.size <= 3 * size
+  })
 }
 
-test "an empty list needs no trials" { expect run_checked(0, _ => :failed) == ([], []) }
+test "an empty list needs no trials" { expect run_plain(0, _ => :failed) == ([], []) }
 
 test "a last item is only kept if the empty subset doesn't fail" {
-  expect run_checked(1, _ => :passed).0 == [0]
-  expect run_checked(each(1, 2, 7), _ => :failed).0 == []
+  expect run_plain(1, _ => :passed).0 == [0]
+  expect run_plain(each(1, 2, 7), _ => :failed).0 == []
 }
 
 test "everything is kept if no subset fails" {
   verdict = each(Verdict.passed, :unresolved)
-  expect run_checked(5, _ => verdict).0 == [0, 1, 2, 3, 4]
+  expect run_plain(5, _ => verdict).0 == [0, 1, 2, 3, 4]
 }
 
 test "culprits that only fail together are found, wherever they are" {
   for mask in 0..256 {
     culprits = List<Size>.filled_by(8, position => position).filter(at => ((mask >> at) & 1) == 1)
-    expect run_checked(8, subset => fails_if(culprits.all(at => subset.has(at)))).0 == culprits
+    expect run_plain(8, subset => fails_if(culprits.all(at => subset.has(at)))).0 == culprits
   }
 }
 
@@ -60,20 +36,17 @@ type SmallSize = Int where 0 <= it <= 40
 
 test "the rules hold for any verdicts" (size: SmallSize, verdicts: List<Verdict>) {
   var left = copy verdicts
-  _ = run_checked(size, _ => left.pop() else :passed)
-}
-
-fn subsets_proposed(size: Size, verdicts: [Verdict]) -> List<List<Size>> {
-  var left = copy verdicts
-  run_checked(size, _ => left.pop() else :passed).1.map(trial => trial.subset)
+  _ = run_plain(size, _ => left.pop() else :passed)
 }
 
 test "an unresolved trial steers the search as a pass does" (
   size: SmallSize,
   verdicts: List<Verdict>,
 ) {
-  resolved = verdicts.map(verdict => fails_if(verdict is :failed))
-  expect subsets_proposed(size, verdicts) == subsets_proposed(size, resolved)
+  var resolved = verdicts.reversed().map(verdict => fails_if(verdict is :failed))
+  (_, trials) = run_plain(size, _ => resolved.pop() else :passed)
+  expect subsets_proposed(AnySearch.plain(Search.new(size)), verdicts)
+    == trials.map(trial => trial.subset)
 }
 
 test "a search inside a subset goes as it would on a list of that size" (
@@ -81,35 +54,24 @@ test "a search inside a subset goes as it would on a list of that size" (
   verdicts: List<Verdict>,
 ) {
   start = List<Size>.filled_by(size, at => 3 * at + 1)
-  var search = Search.inside(start, 3 * size), left = copy verdicts
-  for subset in subsets_proposed(size, verdicts) {
-    expect search.proposal() == some(subset.map(at => start[at]))
-    search.report(left.pop() else :passed)
-  }
-
-  expect search.is_finished()
+  var left = verdicts.reversed()
+  (_, trials) = run_plain(size, _ => left.pop() else :passed)
+  expect subsets_proposed(AnySearch.plain(Search.inside(start, 3 * size)), verdicts)
+    == trials.map(trial => trial.subset.map(at => start[at]))
 }
 
-// Each run changes the last :passed of the run before to :failed, so every path is taken once.
 test "the rules hold for every way that a short search can go" {
   size = each(0..=7)
-  var script = List<Verdict>()
-  loop {
-    var left = script.reversed()
-    script = run_checked(size, _ => left.pop() else :passed).1.map(trial => trial.verdict)
-    last_pass = script.find_last_where(verdict => verdict is :passed) else break
-    script.truncate(last_pass)
-    script.push(:failed)
-  }
+  take_every_path(script => run_plain(size, _ => script.pop() else :passed).1)
 }
 
 test "a subset isn't proposed again after the set around it has shrunk" {
-  (_, trials) = run_checked(4, subset => fails_if(subset.has(0) and subset.has(3)))
+  (_, trials) = run_plain(4, subset => fails_if(subset.has(0) and subset.has(3)))
   expect trials.map(trial => trial.subset)
     == [[0, 1], [2, 3], [0, 1, 2], [0, 1, 3], [0, 3], [3], [0]]
 
   // Once 3 has gone, dropping 2 would give [0, 1] again.
-  (_, others) = run_checked(4, subset => fails_if(subset.has(1) and subset.has(2)))
+  (_, others) = run_plain(4, subset => fails_if(subset.has(1) and subset.has(2)))
   expect others.map(trial => trial.subset) == [[0, 1], [2, 3], [0, 1, 2], [0, 2], [1, 2], [1], [2]]
 }
 
@@ -139,7 +101,7 @@ test "a few culprits take logarithmically many trials each" {
 
 // An odd item can only go once the odd ones before it have, so each sweep drops just one.
 test "items that can only go from front to back take quadratically many trials" {
-  (left, trials) = run_checked(40, subset => {
+  (left, trials) = run_plain(40, subset => {
     missing = List<Size>.filled_by(40, position => position).filter(at => not subset.has(at))
     fails_if(missing == List<Size>.filled_by(missing.size, index => 2 * index + 1))
   })
