@@ -3,14 +3,15 @@
 
 part proofs/any_search
 
-import ./cause { Cause, most_cause_trials }
+import ./cause { Cause, is_lone_culprit }
 import ./group_search { GroupSearch }
 import ./groups {
   Groups, Need, NoSuchPosition, are_all_inside, check_positions, in_order, is_outside,
 }
-import ./search { Search, Trial, Verdict, is_full_list, is_in_order, is_lone_culprit }
-import ./sweep { ceil_log2 }
+import ./search { Search, is_full_list, is_in_order }
 import ./ties { Ties, has_same_ties, has_what_it_needs }
+import ./trial_limits { ceil_log2, most_cause_trials }
+import ./trials { Trial, Verdict }
 
 pub type AnySearch = plain(Search) | grouped(GroupSearch)
 

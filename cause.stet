@@ -1,7 +1,12 @@
-// Defines terms for the claims about one culprit with one missed need.
+// Defines terms for the claims about one culprit, alone or with one missed need.
 
-import ./search { Trial }
-import ./sweep { ceil_log2 }
+import ./trial_limits { most_cause_trials }
+import ./trials { Trial }
+
+// Whether just those subsets that have this position were reported to fail.
+pub spec fn is_lone_culprit(history: [Trial], culprit: Size) -> Bool {
+  every trial in history { (trial.verdict is :failed) == trial.subset.has(culprit) }
+}
 
 // The failure needs the culprit, and doesn't show in a subset that has `needer` without `needed`.
 // Any of the three may be the same, so this covers a lone culprit too.
@@ -23,11 +28,6 @@ pub spec fn Cause.explains(self, history: [Trial]) -> Bool {
 // It fits all that a search of `start`, in a list of `total` changes, has been told.
 pub spec fn Cause.is_possible(self, history: [Trial], start: [Size], total: Int) -> Bool {
   @is_below(total) and @shows_in(start) and @explains(history)
-}
-
-// The most trials that a cause may take. A list of one change still takes one.
-pub spec fn most_cause_trials(size: Int) -> Int {
-  if size >= 2 { 6 * ceil_log2(size) } else { 1 }
 }
 
 // If a cause explains these trials, they're within the limit for the set that they started from.

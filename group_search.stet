@@ -3,20 +3,21 @@
 
 part proofs/group_course, proofs/group_search
 
-import ./cause { Cause, is_quick_for_any_cause, most_cause_trials }
+import ./cause { Cause, is_lone_culprit, is_quick_for_any_cause }
 import ./group_sweep {
-  GroupSweep, can_drop_from_back, closing_in_is_quick, has_cleared, has_to_stay, is_closing_in,
-  more_closes_in, most_group_trials, most_trials_grow, sweep_keeps_closing_in,
-  sweep_starts_closing_in, trials_for_chunk, trials_to_close_in,
+  GroupSweep, can_drop_from_back, closing_in_is_quick, has_cleared, is_closing_in, more_closes_in,
+  most_group_trials, most_trials_grow, sweep_keeps_closing_in, sweep_starts_closing_in,
+  trials_for_chunk, trials_to_close_in,
 }
 import ./groups {
   Groups, all_below, allowed_subset_is_complete, front_is_without_back,
   groups_are_no_more_than_members, is_shorter, is_without, members_have_what_they_need,
   members_of_free_groups_are_free,
 }
-import ./search { Trial, Verdict, is_full_list, is_in_order, is_lone_culprit, one_more }
-import ./sweep { ceil_log2 }
+import ./search { is_full_list, is_in_order }
 import ./ties { has_what_it_needs }
+import ./trial_limits { ceil_log2, most_cause_trials }
+import ./trials { Trial, Verdict, one_more }
 
 pub type GroupSearch {
   pub readonly groups: Groups,

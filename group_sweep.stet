@@ -13,10 +13,10 @@
 
 part proofs/group_budget, proofs/group_culprit, proofs/group_trials
 
-import ./cause { Cause, most_cause_trials }
+import ./cause { Cause }
 import ./groups { Groups, is_shorter, is_without }
 import ./search { is_in_order }
-import ./sweep { ceil_log2 }
+import ./trial_limits { ceil_log2, most_cause_trials }
 
 pub type GroupSweep {
   // The groups that the sweep has yet to pass. No group outside this set needs one that's in it.

@@ -2,11 +2,12 @@
 // hunch's subset. Otherwise it runs as it would have, and knows nothing of the hunch.
 
 import ./any_search { AnySearch }
-import ./cause { Cause, most_cause_trials }
+import ./cause { Cause, is_lone_culprit }
 import ./groups { NoSuchPosition, all_in_order_is_full, are_all_inside, is_outside }
-import ./search { Trial, Verdict, is_full_list, is_in_order, is_lone_culprit, one_more }
-import ./sweep { ceil_log2 }
+import ./search { is_full_list, is_in_order }
 import ./ties { has_what_it_needs }
+import ./trial_limits { ceil_log2, extra_trials, most_cause_trials }
+import ./trials { Trial, Verdict, one_more }
 
 pub type HunchSearch {
   pub readonly search: AnySearch,
@@ -180,11 +181,6 @@ pub spec fn HunchSearch.exact_trials(self) -> Int {
   }
 
   @search.trials() + if @stage is :judged(_) { 1 } else { 0 }
-}
-
-// What a hunch adds to each limit on trials.
-pub spec fn extra_trials(hunch: [Int]) -> Int {
-  if hunch.size == 0 { 0 } else { 1 }
 }
 
 pub spec fn HunchSearch.has_failed(self) -> Bool {

@@ -7,15 +7,17 @@ pub module
 must only panic explicitly
 
 import ./any_search { AnySearch }
-import ./cause { Cause, most_cause_trials }
+import ./cause { Cause, is_lone_culprit }
 import ./groups { are_all_inside, is_outside }
-import ./hunch_search { HunchSearch, extra_trials, is_inside }
-import ./search { Search, did_not_fail, is_full_list, is_in_order, is_lone_culprit }
-import ./sweep { ceil_log2 }
+import ./hunch_search { HunchSearch, is_inside }
+import ./search { Search, is_full_list, is_in_order }
 import ./ties { has_what_it_needs }
+import ./trial_limits { ceil_log2, extra_trials, most_cause_trials }
+import ./trials { did_not_fail }
+import ./trials
 
 // What the caller found when it tried a subset: `:failed`, `:passed` or `:unresolved`.
-pub type Verdict = search.Verdict
+pub type Verdict = trials.Verdict
 
 // A pair of positions in the list, counted from 0. The first change needs the second.
 pub type Need = groups.Need
@@ -474,7 +476,7 @@ fn pick<T: Copy>(items: [T], positions: [Size]) -> List<T> {
 // The rest of this file defines terms for the claims.
 
 // A proposal's positions, and the verdict that was reported for it.
-pub type Trial = search.Trial
+pub type Trial = trials.Trial
 
 // Every proposal that has had a verdict, oldest first.
 pub spec fn Minimiser.history(self) -> [Trial] { @narrowing.history }

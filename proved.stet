@@ -1,12 +1,13 @@
 // This file is only here for its proofs. It has no "pub module" line, so users can't import it.
 import graph
 import ./any_search { AnySearch, same_ties_sort_alike }
-import ./groups
 import ./hunch_search { HunchSearch }
 import ./minimiser { Minimiser, Need, Verdict, is_picked, minimise, minimise_with_needs }
-import ./search { is_in_order, one_more }
-import ./sweep { ceil_log2 }
+import ./search { is_in_order }
 import ./ties { has_same_ties, has_what_it_needs }
+import ./trial_limits { ceil_log2 }
+import ./trials { one_more }
+import ./groups
 
 // A function that takes a closure is proved for the closures that it's given. These two lists can
 // spell out any repeatable judge, so this call has minimise's claims proved for all of those.

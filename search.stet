@@ -2,19 +2,11 @@
 
 part proofs/lone_culprit, proofs/missed_need
 
-import ./cause { Cause, is_quick_for_any_cause, most_cause_trials }
+import ./cause { Cause, is_lone_culprit, is_quick_for_any_cause }
 import ./needed { Needed }
-import ./sweep { Chunk, Sweep, ceil_log2, log_grows, most_trials }
-
-pub type Verdict =
-  // The subset shows the failure that's being narrowed down.
-  | failed
-  | passed
-  // The subset can't be judged, as when it doesn't build or it breaks in some other way.
-  | unresolved
-
-// A proposal, and the verdict that was reported for it.
-pub spec data Trial { subset: List<Size>, verdict: Verdict }
+import ./sweep { Chunk, Sweep, most_trials }
+import ./trial_limits { ceil_log2, log_grows, most_cause_trials }
+import ./trials { Trial, Verdict, did_not_fail, one_more }
 
 pub type Search {
   pub readonly total: Size,
@@ -169,11 +161,6 @@ pub fn Search.report(edit self, verdict: Verdict) {
   proof course_is_quick(@history, @current, @sweep, @start, @total)
 }
 
-// This is a function of its own so that `never panics` can leave out just this overflow.
-pub fn one_more(count: Int) -> Int {
-  count.checked_add(1) else panic("a search has fewer than 2^63 trials")
-}
-
 // These are positions in a list of `total` items, in their original order and with none repeated.
 pub spec fn is_in_order(positions: [Size], total: Int) -> Bool {
   every j in 0..positions.size {
@@ -183,16 +170,6 @@ pub spec fn is_in_order(positions: [Size], total: Int) -> Bool {
 
 pub spec fn is_full_list(positions: [Size], total: Int) -> Bool {
   positions.size == total and every i in 0..total { positions[i] == i }
-}
-
-// Whether this subset was proposed, and was reported to pass or to be unresolved.
-pub spec fn did_not_fail(history: [Trial], subset: [Size]) -> Bool {
-  any trial in history { trial.subset == subset and trial.verdict is not :failed }
-}
-
-// Whether just those subsets that have this position were reported to fail.
-pub spec fn is_lone_culprit(history: [Trial], culprit: Size) -> Bool {
-  every trial in history { (trial.verdict is :failed) == trial.subset.has(culprit) }
 }
 
 // The items that the last sweep has passed are each known to be needed.

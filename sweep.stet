@@ -69,17 +69,3 @@ pub spec fn most_trials(next: Sweep?, size: Int) -> Int {
   longest_repeat = if sweep.has_dropped { size } else { size - 1 }
   sweep.end + size * (sweep.width - 1) + longest_repeat * (longest_repeat + 1) / 2
 }
-
-// The base-2 logarithm, rounded up.
-pub spec fn ceil_log2(size: Int) -> Int {
-  decreases max(size, 0)
-  claim result >= 0
-  claim size <= 1 << result and (result == 0 or 1 << (result - 1) < size)
-
-  if size <= 1 { 0 } else { 1 + ceil_log2((size + 1) / 2) }
-}
-
-pub proof fn log_grows(low: Int, high: Int) {
-  require low <= high
-  claim ceil_log2(low) <= ceil_log2(high)
-}

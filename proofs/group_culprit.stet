@@ -47,7 +47,7 @@ pub spec fn trials_to_close_in(blamed: Cause, count: Int) -> Int {
 }
 
 // The failure doesn't show without this chunk.
-pub spec fn has_to_stay(chunk: [Size], blamed: Cause, left: [Size]) -> Bool {
+spec fn has_to_stay(chunk: [Size], blamed: Cause, left: [Size]) -> Bool {
   chunk.has(blamed.culprit)
     or chunk.has(blamed.needed) and left.has(blamed.needer) and not chunk.has(blamed.needer)
 }
