@@ -5,10 +5,9 @@ part proofs/any_search
 
 import ./cause { Cause, is_lone_culprit }
 import ./group_search { GroupSearch }
-import ./groups {
-  Groups, Need, NoSuchPosition, are_all_inside, check_positions, in_order, is_outside,
-}
-import ./search { Search, is_full_list, is_in_order }
+import ./groups { Groups, Need, NoSuchPosition, are_all_inside, check_positions, is_outside }
+import ./positions { is_full_list, is_in_order, sorted_set, sorted_set_below }
+import ./search { Search }
 import ./ties { Ties, has_same_ties, has_what_it_needs }
 import ./trial_limits { ceil_log2, most_cause_trials }
 import ./trials { Trial, Verdict }
@@ -39,17 +38,6 @@ fn sorted_needs(needs: [Need]) -> List<Need> {
   sorted_set(needs.filter(((needer, needed)) => needer != needed))
 }
 
-// Returns the items in ascending order, without repeats.
-fn sorted_set<T: Ordered + Equal>(take items: List<T>) -> List<T> {
-  claim result.strictly_sorted((a, b) => a < b)
-  claim every item in result { (old items).has(item) }
-  claim every item in old items { result.has(item) }
-
-  items.sort()
-  items.dedup()
-  items
-}
-
 // Returns the suspects, the kept changes and all that those need, in their original order.
 pub fn AnySearch.subset_for(self, suspects: [Int]) -> List<Size> fails NoSuchPosition {
   claim succeeds == are_all_inside([], suspects, @total())
@@ -58,7 +46,7 @@ pub fn AnySearch.subset_for(self, suspects: [Int]) -> List<Size> fails NoSuchPos
   claim if succeeds { @ties().is_just_for_all(suspects, result) }
 
   check_positions([], suspects, @total())
-  changes = in_order(suspects, @total())
+  changes = sorted_set_below(suspects, @total())
   match self {
     :plain(_) => changes
     :grouped(search) => search.groups.with_all_needed(changes)

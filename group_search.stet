@@ -10,11 +10,10 @@ import ./group_sweep {
   trials_for_chunk, trials_to_close_in,
 }
 import ./groups {
-  Groups, all_below, allowed_subset_is_complete, front_is_without_back,
-  groups_are_no_more_than_members, is_shorter, is_without, members_have_what_they_need,
-  members_of_free_groups_are_free,
+  Groups, allowed_subset_is_complete, front_is_without_back, groups_are_no_more_than_members,
+  is_without, members_have_what_they_need, members_of_free_groups_are_free,
 }
-import ./search { is_full_list, is_in_order }
+import ./positions { all_below, is_full_list, is_in_order, is_shorter }
 import ./ties { has_what_it_needs }
 import ./trial_limits { ceil_log2, most_cause_trials }
 import ./trials { Trial, Verdict, one_more }

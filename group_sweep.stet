@@ -14,8 +14,8 @@
 part proofs/group_budget, proofs/group_culprit, proofs/group_trials
 
 import ./cause { Cause }
-import ./groups { Groups, is_shorter, is_without }
-import ./search { is_in_order }
+import ./groups { Groups, is_without }
+import ./positions { is_in_order, is_shorter }
 import ./trial_limits { ceil_log2, most_cause_trials }
 
 pub type GroupSweep {

@@ -11,7 +11,7 @@ part proofs/groups
 
 import graph { Graph }
 import ./marks { Marks, flags }
-import ./search { is_full_list, is_in_order }
+import ./positions { all_below, are_below, is_in_order, sorted_set_below }
 import ./ties { Ties, has_what_it_needs }
 
 // The change at the first position needs the one at the second.
@@ -189,7 +189,7 @@ pub fn Groups.holding(self, positions: [Size]) -> List<Size> {
   claim @are_holding(result, positions)
 
   numbers = positions.map(at => Int(@group_of[at]))
-  in_order(numbers, @count)
+  sorted_set_below(numbers, @count)
 }
 
 // Returns the groups of a set that aren't kept, and that no other group in it needs.
@@ -275,35 +275,7 @@ pub fn Groups.without(self, dropped: [Size], set: [Size]) -> List<Size> {
   set.filter(group => not going.has(group))
 }
 
-// Returns these positions or groups in ascending order, without repeats.
-pub fn in_order(numbers: [Int], limit: Size) -> List<Size> {
-  proved require every number in numbers { 0 <= number < limit }
-  claim is_in_order(result, limit) and result.size <= limit
-  claim every number in result { numbers.has(number) }
-  claim every number in numbers { result.has(number) }
-
-  var is_given = List.filled(limit, false)
-  for at, number in numbers {
-    invariant every other in 0..limit { is_given[other] == numbers[..at].has(other) }
-
-    is_given[number] = true
-  }
-
-  all_below(limit).filter(number => is_given[number])
-}
-
-// Returns every position, or every group.
-pub fn all_below(limit: Size) -> List<Size> {
-  claim is_full_list(result, limit) and every number in 0..limit { result.has(number) }
-
-  List<Size>.filled_by(limit, number => number)
-}
-
 // The rest of this file defines terms for the claims.
-
-pub spec fn are_below(groups: [Size], count: Int) -> Bool {
-  every group in groups { group < count }
-}
 
 pub spec fn are_all_inside(needs: [Need], kept: [Int], size: Int) -> Bool {
   (every need in needs { 0 <= need.0 < size and 0 <= need.1 < size })

@@ -3,8 +3,8 @@
 
 import ./any_search { AnySearch }
 import ./cause { Cause, is_lone_culprit }
-import ./groups { NoSuchPosition, all_in_order_is_full, are_all_inside, is_outside }
-import ./search { is_full_list, is_in_order }
+import ./groups { NoSuchPosition, are_all_inside, is_outside }
+import ./positions { all_in_order_is_full, is_full_list, is_in_order, is_inside }
 import ./ties { has_what_it_needs }
 import ./trial_limits { ceil_log2, extra_trials, most_cause_trials }
 import ./trials { Trial, Verdict, one_more }
@@ -190,10 +190,6 @@ pub spec fn HunchSearch.has_failed(self) -> Bool {
 // The size of the list whose limits on trials apply.
 pub spec fn HunchSearch.searched_size(self) -> Int {
   if @has_failed() { @hunch.size } else { @search.total() }
-}
-
-pub spec fn is_inside(subset: [Size], set: [Size]) -> Bool {
-  subset.size <= set.size and every position in subset { set.has(position) }
 }
 
 // The caller has seen the search's trials, and the hunch's if the search hasn't counted it.

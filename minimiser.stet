@@ -9,8 +9,9 @@ must only panic explicitly
 import ./any_search { AnySearch }
 import ./cause { Cause, is_lone_culprit }
 import ./groups { are_all_inside, is_outside }
-import ./hunch_search { HunchSearch, is_inside }
-import ./search { Search, is_full_list, is_in_order }
+import ./hunch_search { HunchSearch }
+import ./positions { is_full_list, is_in_order, is_inside }
+import ./search { Search }
 import ./ties { has_what_it_needs }
 import ./trial_limits { ceil_log2, extra_trials, most_cause_trials }
 import ./trials { did_not_fail }

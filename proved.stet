@@ -3,7 +3,7 @@ import graph
 import ./any_search { AnySearch, same_ties_sort_alike }
 import ./hunch_search { HunchSearch }
 import ./minimiser { Minimiser, Need, Verdict, is_picked, minimise, minimise_with_needs }
-import ./search { is_in_order }
+import ./positions { is_in_order }
 import ./ties { has_same_ties, has_what_it_needs }
 import ./trial_limits { ceil_log2 }
 import ./trials { one_more }

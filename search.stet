@@ -4,6 +4,7 @@ part proofs/lone_culprit, proofs/missed_need
 
 import ./cause { Cause, is_lone_culprit, is_quick_for_any_cause }
 import ./needed { Needed }
+import ./positions { is_full_list, is_in_order }
 import ./sweep { Chunk, Sweep, most_trials }
 import ./trial_limits { ceil_log2, log_grows, most_cause_trials }
 import ./trials { Trial, Verdict, did_not_fail, one_more }
@@ -159,17 +160,6 @@ pub fn Search.report(edit self, verdict: Verdict) {
 
   proof course_limits_trials(@history, @current, @sweep, @start)
   proof course_is_quick(@history, @current, @sweep, @start, @total)
-}
-
-// These are positions in a list of `total` items, in their original order and with none repeated.
-pub spec fn is_in_order(positions: [Size], total: Int) -> Bool {
-  every j in 0..positions.size {
-    positions[j] < total and every i in 0..j { positions[i] < positions[j] }
-  }
-}
-
-pub spec fn is_full_list(positions: [Size], total: Int) -> Bool {
-  positions.size == total and every i in 0..total { positions[i] == i }
 }
 
 // The items that the last sweep has passed are each known to be needed.

@@ -1,7 +1,7 @@
 // Defines terms for the claims about needs and kept changes. They only speak of positions, as the
 // caller does.
 
-import ./search { is_in_order }
+import ./positions { is_in_order }
 import ./trials { Trial }
 
 // What ties the changes together. `group_of` numbers the groups that were found for them.
