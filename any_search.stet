@@ -4,8 +4,12 @@
 part proofs/any_search
 
 import ./cause { Cause, is_lone_culprit }
+import ./given {
+  Need, NoSuchPosition, are_all_inside, are_positions_inside, check_needs, check_positions,
+  is_bad_position, is_outside,
+}
 import ./group_search { GroupSearch }
-import ./groups { Groups, Need, NoSuchPosition, are_all_inside, check_positions, is_outside }
+import ./groups { Groups }
 import ./positions { is_full_list, is_in_order, sorted_set, sorted_set_below }
 import ./search { Search }
 import ./ties { Ties, has_same_ties, has_what_it_needs }
@@ -25,7 +29,8 @@ pub fn AnySearch.new(size: Size, needs: [Need], kept: [Int]) -> AnySearch fails 
       and result.start() == result.current()
   }
 
-  check_positions(needs, kept, size)
+  check_needs(needs, size)
+  check_positions(kept, size)
 
   // The search never sees how these were listed, so that can't affect what it proposes.
   real_needs = sorted_needs(needs)
@@ -40,12 +45,12 @@ fn sorted_needs(needs: [Need]) -> List<Need> {
 
 // Returns the suspects, the kept changes and all that those need, in their original order.
 pub fn AnySearch.subset_for(self, suspects: [Int]) -> List<Size> fails NoSuchPosition {
-  claim succeeds == are_all_inside([], suspects, @total())
-  claim if fails problem { is_outside(problem, [], suspects, @total()) }
+  claim succeeds == are_positions_inside(suspects, @total())
+  claim if fails problem { is_bad_position(problem, suspects, @total()) }
   claim if succeeds { @ties().allows(result) and result.size <= @total() }
   claim if succeeds { @ties().is_just_for_all(suspects, result) }
 
-  check_positions([], suspects, @total())
+  check_positions(suspects, @total())
   changes = sorted_set_below(suspects, @total())
   match self {
     :plain(_) => changes

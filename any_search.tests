@@ -9,6 +9,12 @@ test "suspects bring the kept changes, and all that either need" {
   expect search.subset_for([5]) == [0, 2, 3, 5, 7]
 }
 
+test "the needs are checked before the kept positions" {
+  outside = each(5, 6, -1, Int.max_value(), Int.min_value())
+  expect AnySearch.new(5, [(0, 4), (1, outside)], [9]) fails problem
+    and problem == NoSuchPosition { position: outside, list_size: 5 }
+}
+
 test "a suspect outside the list is refused, and the first one is named" {
   search = AnySearch.new(5, [], each(List<Int>(), [0]))
   outside = each(5, -1, Int.max_value(), Int.min_value())

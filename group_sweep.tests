@@ -1,4 +1,4 @@
-import ./groups { Need }
+import ./given { Need }
 
 // Lists the chunks that are offered, if each is dropped unless it has one of the culprits. Changes
 // only need earlier ones here, so a group's number is its position.

@@ -10,21 +10,10 @@
 part proofs/groups
 
 import graph { Graph }
+import ./given { Need, are_all_inside, are_needs_inside }
 import ./marks { Marks, flags }
 import ./positions { all_below, are_below, is_in_order, sorted_set_below }
 import ./ties { Ties, has_what_it_needs }
-
-// The change at the first position needs the one at the second.
-pub type Need = (Int, Int)
-
-// A need, a kept position or a hunch names a change that isn't in the list.
-pub data NoSuchPosition { position: Int, list_size: Size }
-
-NoSuchPosition is Shown {
-  fn text(self) -> LogLine {
-    "there's no position {@position} in a list of size {@list_size}"
-  }
-}
 
 // A need between two different groups.
 data Link { from: Size, to: Size } where to < from
@@ -65,25 +54,9 @@ pub fn Groups.find(size: Size, needs: [Need], kept: [Int]) -> Groups {
   }
 }
 
-pub fn check_positions(needs: [Need], kept: [Int], size: Size) fails NoSuchPosition {
-  claim succeeds == are_all_inside(needs, kept, size)
-  claim if fails problem { is_outside(problem, needs, kept, size) }
-
-  for (needer, needed) in needs {
-    check_position(needer, size)
-    check_position(needed, size)
-  }
-
-  for position in kept { check_position(position, size) }
-}
-
-fn check_position(position: Int, list_size: Size) fails NoSuchPosition {
-  if not 0 <= position < list_size { fail NoSuchPosition { position, list_size } }
-}
-
 // Returns the number of groups, and each change's group.
 fn number_groups(size: Size, needs: [Need]) -> (Size, List<Size>) {
-  proved require are_all_inside(needs, [], size)
+  proved require are_needs_inside(needs, size)
   claim result.1.size == size and result.0 <= size and result.0 <= 1 << 30
   claim are_below(result.1, result.0) and every group in 0..result.0 { result.1.has(group) }
   claim every need in needs { result.1[need.0] >= result.1[need.1] }
@@ -102,7 +75,7 @@ fn number_groups(size: Size, needs: [Need]) -> (Size, List<Size>) {
 }
 
 fn links_between(group_of: [Size], needs: [Need]) -> List<Link> {
-  proved require are_all_inside(needs, [], group_of.size)
+  proved require are_needs_inside(needs, group_of.size)
   proved require every need in needs { group_of[need.0] >= group_of[need.1] }
   claim are_links_for(result, needs, group_of) and are_earliest_first(result)
 
@@ -277,19 +250,6 @@ pub fn Groups.without(self, dropped: [Size], set: [Size]) -> List<Size> {
 
 // The rest of this file defines terms for the claims.
 
-pub spec fn are_all_inside(needs: [Need], kept: [Int], size: Int) -> Bool {
-  (every need in needs { 0 <= need.0 < size and 0 <= need.1 < size })
-    and every position in kept { 0 <= position < size }
-}
-
-// The failure names a position that was given, and that's outside the list.
-pub spec fn is_outside(problem: NoSuchPosition, needs: [Need], kept: [Int], size: Int) -> Bool {
-  position = problem.position
-  problem.list_size == size
-    and not 0 <= position < size
-    and (kept.has(position) or any need in needs { need.0 == position or need.1 == position })
-}
-
 pub spec fn Groups.ties(self) -> Ties {
   Ties { needs: @given_needs, kept: @given_kept, group_of: @group_of }
 }
@@ -303,7 +263,7 @@ spec fn Groups.stands_for(self, needs: [Need], kept: [Int]) -> Bool {
 }
 
 spec fn are_links_for(links: [Link], needs: [Need], group_of: [Size]) -> Bool {
-  require are_all_inside(needs, [], group_of.size)
+  require are_needs_inside(needs, group_of.size)
 
   (every need in needs {
     group_of[need.0] == group_of[need.1] or any link in links {

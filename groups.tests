@@ -14,16 +14,6 @@ test "a list that's oldest first keeps its order" {
   expect members_in_order(4, [(3, 0), (2, 1), (2, 2), (3, 0)]) == [[0], [1], [2], [3]]
 }
 
-test "a position outside the list is refused, and the first one is named" {
-  outside = each(5, 6, -1, Int.max_value(), Int.min_value())
-  refusal = NoSuchPosition { position: outside, list_size: 5 }
-  expect check_positions([(0, 4), (1, outside)], [9], 5) fails problem and problem == refusal
-  expect check_positions([(outside, 9)], [], 5) fails problem and problem == refusal
-  expect check_positions([], [4, outside, 9], 5) fails problem and problem == refusal
-  expect check_positions([], [0], 0) fails NoSuchPosition { position: 0, list_size: 0 }
-  expect "{refusal}" == "there's no position {outside} in a list of size 5"
-}
-
 test "a group is free unless it's kept, or another in the set needs it" {
   groups = Groups.find(5, [(2, 1), (3, 2)], [0])
   expect groups.free([0, 1, 2, 3, 4]) == [3, 4]

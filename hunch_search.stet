@@ -3,7 +3,7 @@
 
 import ./any_search { AnySearch }
 import ./cause { Cause, is_lone_culprit }
-import ./groups { NoSuchPosition, are_all_inside, is_outside }
+import ./given { NoSuchPosition, are_positions_inside, is_bad_position }
 import ./positions { all_in_order_is_full, is_full_list, is_in_order, is_inside }
 import ./ties { has_what_it_needs }
 import ./trial_limits { ceil_log2, extra_trials, most_cause_trials }
@@ -54,8 +54,8 @@ pub fn HunchSearch.new(take search: AnySearch, suspects: [Int]) -> HunchSearch
   spec size = (old search).total()
 
   proved require search.history().size == 0, is_full_list(search.start(), search.total())
-  claim succeeds == are_all_inside([], suspects, size)
-  claim if fails problem { is_outside(problem, [], suspects, size) }
+  claim succeeds == are_positions_inside(suspects, size)
+  claim if fails problem { is_bad_position(problem, suspects, size) }
   claim if succeeds {
     identical(result.search, old search) and result.history.size == 0
   }

@@ -8,7 +8,7 @@ must only panic explicitly
 
 import ./any_search { AnySearch }
 import ./cause { Cause, is_lone_culprit }
-import ./groups { are_all_inside, is_outside }
+import ./given { are_all_inside, is_outside }
 import ./hunch_search { HunchSearch }
 import ./positions { is_full_list, is_in_order, is_inside }
 import ./search { Search }
@@ -21,11 +21,11 @@ import ./trials
 pub type Verdict = trials.Verdict
 
 // A pair of positions in the list, counted from 0. The first change needs the second.
-pub type Need = groups.Need
+pub type Need = given.Need
 
 // The failure for a position in the needs, the kept ones or the hunch that's outside the list. It
 // has that `position`, and the `list_size`.
-pub type NoSuchPosition = groups.NoSuchPosition
+pub type NoSuchPosition = given.NoSuchPosition
 
 // Runs a whole search on a list that the caller has seen to fail, and returns the items that are
 // left. If `judge` itself fails, so does this call. Use a Minimiser to keep what was found by then.
