@@ -10,13 +10,13 @@ import ./given {
 }
 import ./group_search { GroupSearch }
 import ./groups { Groups }
+import ./plain_search { PlainSearch }
 import ./positions { is_full_list, is_in_order, sorted_set, sorted_set_below }
-import ./search { Search }
 import ./ties { Ties, has_same_ties, has_what_it_needs }
 import ./trial_limits { ceil_log2, most_cause_trials }
 import ./trials { Trial, Verdict }
 
-pub type AnySearch = plain(Search) | grouped(GroupSearch)
+pub type AnySearch = plain(PlainSearch) | grouped(GroupSearch)
 
 pub fn AnySearch.new(size: Size, needs: [Need], kept: [Int]) -> AnySearch fails NoSuchPosition {
   claim succeeds == are_all_inside(needs, kept, size)
@@ -34,7 +34,7 @@ pub fn AnySearch.new(size: Size, needs: [Need], kept: [Int]) -> AnySearch fails 
 
   // The search never sees how these were listed, so that can't affect what it proposes.
   real_needs = sorted_needs(needs)
-  if real_needs.is_empty() and kept.is_empty() { return :plain(Search.new(size)) }
+  if real_needs.is_empty() and kept.is_empty() { return :plain(PlainSearch.new(size)) }
   :grouped(GroupSearch.new(Groups.find(size, real_needs, sorted_set(copy kept))))
 }
 
@@ -66,7 +66,7 @@ pub fn AnySearch.start_inside(edit self, subset: [Size]) {
   claim (self is :plain(_)) == (old self is :plain(_))
 
   match edit self {
-    :plain(search) => search = Search.inside(subset, search.total)
+    :plain(search) => search = PlainSearch.inside(subset, search.total)
     :grouped(search) => search.start_inside(subset)
   }
 }

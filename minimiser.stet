@@ -10,8 +10,8 @@ import ./any_search { AnySearch }
 import ./cause { Cause, is_lone_culprit }
 import ./given { are_all_inside, is_outside }
 import ./hunch_search { HunchSearch }
+import ./plain_search { PlainSearch }
 import ./positions { is_full_list, is_in_order, is_inside }
-import ./search { Search }
 import ./ties { has_what_it_needs }
 import ./trial_limits { ceil_log2, extra_trials, most_cause_trials }
 import ./trials { did_not_fail }
@@ -63,7 +63,7 @@ pub fn minimise<T: Copy, E>(items: [T], judge: fn([T]) -> Verdict fails E) -> Li
 
   claim terminates
 
-  var narrowing = Search.new(items.size)
+  var narrowing = PlainSearch.new(items.size)
   while narrowing.proposal() is some(positions) {
     decreases items.size * items.size - narrowing.trials
     invariant narrowing.total == items.size and is_full_list(narrowing.start, items.size)
@@ -249,7 +249,7 @@ pub fn Minimiser.new(take items: List<T>) -> Minimiser<T> {
   claim result.is_plain() and result.ties().are_for([], []) and result.hunch().size == 0
 
   size = items.size
-  Minimiser { items, narrowing: HunchSearch.without_hunch(:plain(Search.new(size))) }
+  Minimiser { items, narrowing: HunchSearch.without_hunch(:plain(PlainSearch.new(size))) }
 }
 
 // Starts a search in which every subset has the `kept` positions, and all that its changes need.

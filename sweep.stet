@@ -1,4 +1,4 @@
-// Decides which items to try dropping next.
+// Decides which items the plain search tries dropping next.
 //
 // A sweep goes through the current set a chunk at a time. The first sweep's chunks are halves, and
 // each later sweep's are half as wide, down to single items. Dropping an item can make another one

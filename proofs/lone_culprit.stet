@@ -3,7 +3,7 @@
 // Every chunk that doesn't have the culprit is dropped, so a sweep leaves just one chunk. The next
 // sweep cuts that in two. So each halving takes at most two trials, and the empty subset one more.
 
-part of search
+part of plain_search
 
 // For each item that could still be a lone culprit, the trials so far and those that it would take
 // to finish are within the limit for the set that the search started from.

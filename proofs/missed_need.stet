@@ -3,7 +3,7 @@
 // A chunk is dropped unless it has the culprit, or the change that the missed need is for. So a
 // sweep leaves at most two chunks, and the next one cuts those into four.
 
-part of search
+part of plain_search
 
 // For each cause that could still be the real one, the trials so far and those that it would take
 // to finish are within the limit for the set that the search started from.

@@ -6,7 +6,7 @@ import ./model { Model, halvings }
 // A plain search takes at most n² trials, and its memory grows with the list and not with those.
 fn run_plain(size: Size, judge: fn([Size]) -> Verdict) -> (List<Size>, List<SeenTrial>) {
   model = Model { size }
-  run_checked(AnySearch.plain(Search.new(size)), model, model.full_list(), judge, running => {
+  run_checked(AnySearch.plain(PlainSearch.new(size)), model, model.full_list(), judge, running => {
     running is :plain(search)
       and search.trials <= size * size
       and search.needed.chunks.size <= 3 * size
@@ -45,7 +45,7 @@ test "an unresolved trial steers the search as a pass does" (
 ) {
   var resolved = verdicts.reversed().map(verdict => fails_if(verdict is :failed))
   (_, trials) = run_plain(size, _ => resolved.pop() else :passed)
-  expect subsets_proposed(AnySearch.plain(Search.new(size)), verdicts)
+  expect subsets_proposed(AnySearch.plain(PlainSearch.new(size)), verdicts)
     == trials.map(trial => trial.subset)
 }
 
@@ -56,7 +56,7 @@ test "a search inside a subset goes as it would on a list of that size" (
   start = List<Size>.filled_by(size, at => 3 * at + 1)
   var left = verdicts.reversed()
   (_, trials) = run_plain(size, _ => left.pop() else :passed)
-  expect subsets_proposed(AnySearch.plain(Search.inside(start, 3 * size)), verdicts)
+  expect subsets_proposed(AnySearch.plain(PlainSearch.inside(start, 3 * size)), verdicts)
     == trials.map(trial => trial.subset.map(at => start[at]))
 }
 
@@ -76,7 +76,7 @@ test "a subset isn't proposed again after the set around it has shrunk" {
 }
 
 fn trials_to_find(culprits: [Size], size: Size) -> Int {
-  var search = Search.new(size)
+  var search = PlainSearch.new(size)
   while search.proposal() is some(subset) {
     search.report(fails_if(culprits.all(culprit => subset.has(culprit))))
   }

@@ -1,4 +1,5 @@
-// The search itself. It knows the items only by their positions in the full list.
+// The search for a list with no needs and nothing kept. It knows the items only by their positions
+// in the full list.
 
 part proofs/lone_culprit, proofs/missed_need
 
@@ -9,7 +10,7 @@ import ./sweep { Chunk, Sweep, most_trials }
 import ./trial_limits { ceil_log2, log_grows, most_cause_trials }
 import ./trials { Trial, Verdict, did_not_fail, one_more }
 
-pub type Search {
+pub type PlainSearch {
   pub readonly total: Size,
   // The set that the search started from, and takes on trust. It's usually the full list.
   pub readonly start: ProofOnly<List<Size>>,
@@ -54,25 +55,25 @@ pub type Search {
   claim is_quick_for_any_cause(@history, @start, @total)
   claim is_on_course_for_causes(@history, @current, @sweep, @start, @total)
 
-pub fn Search.new(size: Size) -> Search {
+pub fn PlainSearch.new(size: Size) -> PlainSearch {
   claim result.total == size and is_full_list(result.current, size) and result.history.size == 0
   claim result.start == result.current
 
-  Search.inside(List<Size>.filled_by(size, position => position), size)
+  PlainSearch.inside(List<Size>.filled_by(size, position => position), size)
 }
 
 // Starts on a subset that's known to fail, in a list of `total` items.
-pub fn Search.inside(take subset: List<Size>, total: Size) -> Search {
+pub fn PlainSearch.inside(take subset: List<Size>, total: Size) -> PlainSearch {
   proved require is_in_order(subset, total), subset.size <= total
   claim result.total == total and result.history.size == 0
   claim result.start == old subset and result.current == old subset
 
   sweep = Sweep.first(subset.size)
   proof causes_start_on_course(subset, total)
-  Search { total, start: proof_only(subset), current: subset, sweep, needed: Needed.new() }
+  PlainSearch { total, start: proof_only(subset), current: subset, sweep, needed: Needed.new() }
 }
 
-pub fn Search.is_finished(self) -> Bool {
+pub fn PlainSearch.is_finished(self) -> Bool {
   // By the end, dropping each single item has been tried, and didn't give the failure.
   claim if result {
     every at in 0..@current.size { did_not_fail(@history, @current.without(at)) }
@@ -91,7 +92,7 @@ pub fn Search.is_finished(self) -> Bool {
 }
 
 // Returns the subset that's waiting for a verdict, or none if the search has finished.
-pub fn Search.proposal(self) -> List<Size>? {
+pub fn PlainSearch.proposal(self) -> List<Size>? {
   claim (result is none) == @is_finished()
   claim if result is some(subset) { is_in_order(subset, @total) and subset.size < @current.size }
   claim if result is some(subset) {
@@ -109,7 +110,7 @@ pub fn Search.proposal(self) -> List<Size>? {
 }
 
 // Takes the verdict on the proposal, and moves on to the next one.
-pub fn Search.report(edit self, verdict: Verdict) {
+pub fn PlainSearch.report(edit self, verdict: Verdict) {
   require not @is_finished()
   claim (old self).proposal() is some(subset)
     and @history == old @history + [Trial { subset, verdict }]
