@@ -29,7 +29,7 @@ pub type GroupSearch {
   sweep: GroupSweep?,
   // Each earlier subset that's still inside the current set, as the groups that it lacks. The
   // current set only shrinks, so no other subset could come up again.
-  needed: List<Set<Size>> = [],
+  tried: List<Set<Size>> = [],
   pub readonly trials: Int = 0,
   pub readonly unresolved_trials: Int = 0,
   pub readonly history: ProofOnly<List<Trial>> = proof_only([]),
@@ -47,9 +47,9 @@ pub type GroupSearch {
     if trial.verdict is :failed { @current.size <= trial.subset.size }
   }
   // Every earlier subset is ruled out, and the one that's waiting isn't.
-  claim matches_history(@needed, @groups, @left, @history)
-  claim if @sweep is some(sweep) { not remembers(@needed, sweep.chunk()) }
-  claim is_sound(@sweep, @groups, @left, @needed, @history, @start)
+  claim matches_history(@tried, @groups, @left, @history)
+  claim if @sweep is some(sweep) { not remembers(@tried, sweep.chunk()) }
+  claim is_sound(@sweep, @groups, @left, @tried, @history, @start)
   claim @trials == @history.size
   claim @unresolved_trials == @history.count(trial => trial.verdict is :unresolved)
   claim @trials + most_group_trials(@sweep, @left.size) <= @start.size * @start.size
@@ -121,7 +121,7 @@ pub fn GroupSearch.proposal(self) -> List<Size>? {
   subset = @groups.without_members(sweep.chunk(), @current)
   spec rest = @groups.without(sweep.chunk(), @left)
   proof chunk_can_go(@groups, @left, sweep, rest)
-  proof unknown_chunk_is_new(@groups, @left, @needed, sweep.chunk(), rest, @current, subset)
+  proof unknown_chunk_is_new(@groups, @left, @tried, sweep.chunk(), rest, @current, subset)
   proof members_have_what_they_need(@groups, rest, subset)
   subset
 }
@@ -149,21 +149,21 @@ pub fn GroupSearch.report(edit self, verdict: Verdict) {
   if verdict is :failed {
     @current = subset
     @left = rest
-    @needed = after_drop(@needed, chunk)
-    proof drop_keeps_memory(old self, sweep.chunk(), chunk, @left, @needed, @current)
+    @tried = after_drop(@tried, chunk)
+    proof drop_keeps_memory(old self, sweep.chunk(), chunk, @left, @tried, @current)
     proof is_shorter(@left, old @left, @groups.count, sweep.chunk()[0])
     proof most_trials_grow(sweep, @left.size + 1, old @left.size)
   } else {
     proof pass_keeps_memory(old self, sweep.chunk(), chunk, rest, Trial { subset, verdict })
-    @needed.push(chunk)
+    @tried.push(chunk)
   }
 
   next = sweep.next(@groups, @left, was_dropped: verdict is :failed)
-  prove if verdict is :failed { remembers_suspects(@needed, next) } by {
-    drop_keeps_suspects(old @needed, @needed, Set.of(sweep.chunk()), sweep, next, @groups.count)
+  prove if verdict is :failed { remembers_suspects(@tried, next) } by {
+    drop_keeps_suspects(old @tried, @tried, Set.of(sweep.chunk()), sweep, next, @groups.count)
   }
 
-  @sweep = skip_known_chunks(next, @groups, @left, @needed, @history, @start)
+  @sweep = skip_known_chunks(next, @groups, @left, @tried, @history, @start)
   proof course_limits_trials(@history, @groups, @left, @sweep, @start)
 }
 
@@ -184,25 +184,25 @@ fn skip_known_chunks(
   take first: GroupSweep?,
   groups: Groups,
   left: [Size],
-  needed: [Set<Size>],
+  tried: [Set<Size>],
   history: ProofOnly<List<Trial>>,
   start: ProofOnly<List<Size>>,
 ) -> GroupSweep? {
   proved require is_in_order(left, groups.count), left.size <= groups.count
-  proved require matches_history(needed, groups, left, history)
-  proved require is_sound(first, groups, left, needed, history, start)
-  claim is_sound(result, groups, left, needed, history, start)
-  claim if result is some(sweep) { not remembers(needed, sweep.chunk()) }
+  proved require matches_history(tried, groups, left, history)
+  proved require is_sound(first, groups, left, tried, history, start)
+  claim is_sound(result, groups, left, tried, history, start)
+  claim if result is some(sweep) { not remembers(tried, sweep.chunk()) }
   claim most_group_trials(result, left.size) <= most_group_trials(old first, left.size)
   claim terminates
 
   var next = first
-  while next is some(sweep) and needed.has(Set.of(sweep.chunk())) {
+  while next is some(sweep) and tried.has(Set.of(sweep.chunk())) {
     decreases most_group_trials(next, left.size)
-    invariant is_sound(next, groups, left, needed, history, start)
+    invariant is_sound(next, groups, left, tried, history, start)
     invariant most_group_trials(next, left.size) <= most_group_trials(old first, left.size)
 
-    proof skip_stays_on_course(history, groups, left, sweep, needed, start)
+    proof skip_stays_on_course(history, groups, left, sweep, tried, start)
     next = sweep.next(groups, left, was_dropped: false)
   }
 
@@ -210,12 +210,12 @@ fn skip_known_chunks(
 }
 
 // A subset that has any of the dropped groups is forgotten, and the others now lack less.
-fn after_drop(needed: [Set<Size>], dropped: Set<Size>) -> List<Set<Size>> {
-  claim follows(result, needed, dropped)
+fn after_drop(tried: [Set<Size>], dropped: Set<Size>) -> List<Set<Size>> {
+  claim follows(result, tried, dropped)
 
   var kept = List<Set<Size>>()
-  for at, chunk in needed {
-    invariant follows(kept, needed[..at], dropped)
+  for at, chunk in tried {
+    invariant follows(kept, tried[..at], dropped)
 
     if chunk.has_all(dropped) { kept.push(chunk.difference(dropped)) }
   }

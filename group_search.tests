@@ -95,7 +95,7 @@ fn trials_to_find(culprits: [Size], model: Model) -> Int {
     search.report(fails_if(culprits.all(culprit => subset.has(culprit))))
 
     // Its memory grows with the list, and not with the trials.
-    expect search.needed.sum(chunk => chunk.size) <= 4 * model.size
+    expect search.tried.sum(chunk => chunk.size) <= 4 * model.size
   }
 
   expect search.free() == culprits

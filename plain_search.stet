@@ -4,11 +4,11 @@
 part proofs/lone_culprit, proofs/missed_need
 
 import ./cause { Cause, is_lone_culprit, is_quick_for_any_cause }
-import ./needed { Needed }
 import ./positions { is_full_list, is_in_order }
 import ./sweep { Chunk, Sweep, most_trials }
 import ./trial_limits { ceil_log2, log_grows, most_cause_trials }
 import ./trials { Trial, Verdict, did_not_fail, one_more }
+import ./tried { Tried }
 
 pub type PlainSearch {
   pub readonly total: Size,
@@ -18,7 +18,7 @@ pub type PlainSearch {
   pub readonly current: List<Size>,
   // This is none once the search has finished.
   sweep: Sweep?,
-  needed: Needed,
+  tried: Tried,
   pub readonly trials: Int = 0,
   pub readonly unresolved_trials: Int = 0,
   pub readonly history: ProofOnly<List<Trial>> = proof_only([]),
@@ -32,15 +32,13 @@ pub type PlainSearch {
     if trial.verdict is :failed { @current.size <= trial.subset.size }
   }
   // Every earlier subset is ruled out, and the one that's waiting isn't.
-  claim if @sweep is some(sweep) {
-    sweep.end <= @current.size and not @needed.has(sweep.chunk())
-  }
-  claim every trial in @history { @needed.rules_out(trial.subset, @current) }
+  claim if @sweep is some(sweep) { sweep.end <= @current.size and not @tried.has(sweep.chunk()) }
+  claim every trial in @history { @tried.rules_out(trial.subset, @current) }
   // A chunk is only skipped on the strength of a real trial.
-  claim every chunk in @needed.chunks {
+  claim every chunk in @tried.chunks {
     chunk.end <= @current.size and did_not_fail(@history, chunk.cut_from(@current))
   }
-  claim singles_are_needed(@needed, @sweep, @current.size)
+  claim singles_were_tried(@tried, @sweep, @current.size)
   claim @trials == @history.size
   claim @unresolved_trials == @history.count(trial => trial.verdict is :unresolved)
   // A search takes at most quadratically many trials.
@@ -70,7 +68,7 @@ pub fn PlainSearch.inside(take subset: List<Size>, total: Size) -> PlainSearch {
 
   sweep = Sweep.first(subset.size)
   proof causes_start_on_course(subset, total)
-  PlainSearch { total, start: proof_only(subset), current: subset, sweep, needed: Needed.new() }
+  PlainSearch { total, start: proof_only(subset), current: subset, sweep, tried: Tried.new() }
 }
 
 pub fn PlainSearch.is_finished(self) -> Bool {
@@ -105,7 +103,7 @@ pub fn PlainSearch.proposal(self) -> List<Size>? {
   }
 
   chunk = (try @sweep).chunk()
-  proof needed.unknown_chunk_is_new(@needed, @current, chunk)
+  proof tried.unknown_chunk_is_new(@tried, @current, chunk)
   @current[..chunk.start] + @current[chunk.end..]
 }
 
@@ -128,29 +126,29 @@ pub fn PlainSearch.report(edit self, verdict: Verdict) {
   @history = proof_only(@history + [Trial { subset: chunk.cut_from(@current), verdict }])
   if verdict is :failed {
     @current.remove_range(chunk.start, chunk.end)
-    @needed.follow_drop(chunk)
-    prove every trial in old @history { @needed.rules_out(trial.subset, @current) } by {
-      needed.stays_ruled_out(old @needed, @needed, old @current, chunk, trial.subset)
+    @tried.follow_drop(chunk)
+    prove every trial in old @history { @tried.rules_out(trial.subset, @current) } by {
+      tried.stays_ruled_out(old @tried, @tried, old @current, chunk, trial.subset)
     }
 
-    prove every kept in @needed.chunks {
+    prove every kept in @tried.chunks {
       kept.end <= @current.size and did_not_fail(old @history, kept.cut_from(@current))
     } by {
-      needed.stands_for_earlier_subset(old @needed, @needed, old @current, chunk, kept)
+      tried.stands_for_earlier_subset(old @tried, @tried, old @current, chunk, kept)
     }
   } else {
-    @needed.add(chunk)
+    @tried.add(chunk)
   }
 
   // Move on to the next chunk whose verdict isn't known yet.
   @sweep = sweep.next(@current.size, was_dropped: verdict is :failed)
-  while @sweep is some(ahead) and @needed.has(ahead.chunk()) {
+  while @sweep is some(ahead) and @tried.has(ahead.chunk()) {
     decreases most_trials(@sweep, @current.size)
 
     // Without this, the proof that the chunk is in range takes a long search.
     invariant if @sweep is some(running) { running.end <= @current.size }
     invariant @trials + most_trials(@sweep, @current.size) <= @start.size * @start.size
-    invariant singles_are_needed(@needed, @sweep, @current.size)
+    invariant singles_were_tried(@tried, @sweep, @current.size)
     invariant is_on_course(@history, @current, @sweep, @start.size)
     invariant is_on_course_for_causes(@history, @current, @sweep, @start, @total)
 
@@ -163,14 +161,14 @@ pub fn PlainSearch.report(edit self, verdict: Verdict) {
   proof course_is_quick(@history, @current, @sweep, @start, @total)
 }
 
-// The items that the last sweep has passed are each known to be needed.
-spec fn singles_are_needed(needed: Needed, sweep: Sweep?, size: Size) -> Bool {
+// The items that the last sweep has passed have each been tried alone, with no failure.
+spec fn singles_were_tried(tried: Tried, sweep: Sweep?, size: Size) -> Bool {
   first = match sweep {
     none => 0
     some(running) => if running.width == 1 and not running.has_dropped { running.end } else { size }
   }
 
-  every at in first..size { needed.has(single(at)) }
+  every at in first..size { tried.has(single(at)) }
 }
 
 spec fn single(at: Size) -> Chunk {

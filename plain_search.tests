@@ -9,7 +9,7 @@ fn run_plain(size: Size, judge: fn([Size]) -> Verdict) -> (List<Size>, List<Seen
   run_checked(AnySearch.plain(PlainSearch.new(size)), model, model.full_list(), judge, running => {
     running is :plain(search)
       and search.trials <= size * size
-      and search.needed.chunks.size <= 3 * size
+      and search.tried.chunks.size <= 3 * size
   })
 }
 

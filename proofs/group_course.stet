@@ -124,13 +124,13 @@ proof fn skip_stays_on_course(
   groups: Groups,
   left: [Size],
   sweep: GroupSweep,
-  needed: [Set<Size>],
+  tried: [Set<Size>],
   start: [Size],
 ) {
   require is_in_order(left, groups.count), left.size <= groups.count
   require can_drop_from_back(groups, sweep.ahead, left)
-  require remembers(needed, sweep.chunk()),
-    every chunk in needed { was_tried(chunk, groups, left, history) }
+  require remembers(tried, sweep.chunk()),
+    every chunk in tried { was_tried(chunk, groups, left, history) }
   require is_on_course(history, groups, left, sweep, start)
   claim is_on_course(history, groups, left, sweep.next(groups, left, was_dropped: false), start)
 

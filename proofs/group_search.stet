@@ -5,15 +5,15 @@ part of group_search
 // Every earlier subset is ruled out, and a chunk is only remembered on the strength of a real
 // trial.
 spec fn matches_history(
-  needed: [Set<Size>],
+  tried: [Set<Size>],
   groups: Groups,
   left: [Size],
   history: [Trial],
 ) -> Bool {
   opaque
 
-  (every trial in history { is_ruled_out(trial.subset, groups, left, needed) })
-    and every chunk in needed { was_tried(chunk, groups, left, history) }
+  (every trial in history { is_ruled_out(trial.subset, groups, left, tried) })
+    and every chunk in tried { was_tried(chunk, groups, left, history) }
 }
 
 // The sweep only offers groups that can go, has left out no free one, and is closing in on any
@@ -22,24 +22,24 @@ spec fn is_sound(
   next: GroupSweep?,
   groups: Groups,
   left: [Size],
-  needed: [Set<Size>],
+  tried: [Set<Size>],
   history: [Trial],
   start: [Size],
 ) -> Bool {
   (if next is some(sweep) { can_drop_from_back(groups, sweep.ahead, left) })
-    and cleared_groups_are_needed(groups, left, next, needed)
-    and remembers_suspects(needed, next)
+    and cleared_groups_were_tried(groups, left, next, tried)
+    and remembers_suspects(tried, next)
     and is_on_course(history, groups, left, next, start)
 }
 
 // So a bisection that comes down to one suspect needs no trial to confirm it.
-spec fn remembers_suspects(needed: [Set<Size>], next: GroupSweep?) -> Bool {
+spec fn remembers_suspects(tried: [Set<Size>], next: GroupSweep?) -> Bool {
   sweep = next else return true
-  sweep.suspected().size == 0 or remembers(needed, sweep.suspected())
+  sweep.suspected().size == 0 or remembers(tried, sweep.suspected())
 }
 
-spec fn remembers(needed: [Set<Size>], chunk: [Size]) -> Bool {
-  any known in needed { is_same_set(known, chunk) }
+spec fn remembers(tried: [Set<Size>], chunk: [Size]) -> Bool {
+  any known in tried { is_same_set(known, chunk) }
 }
 
 spec fn is_same_set(known: Set<Size>, chunk: [Size]) -> Bool {
@@ -57,10 +57,10 @@ spec fn lacks_just(subset: [Size], chunk: Set<Size>, groups: Groups, left: [Size
 
 // A subset can't be proposed if it's the whole current set, or it has a change that has been
 // dropped, or a remembered chunk stands for it.
-spec fn is_ruled_out(subset: [Size], groups: Groups, left: [Size], needed: [Set<Size>]) -> Bool {
+spec fn is_ruled_out(subset: [Size], groups: Groups, left: [Size], tried: [Set<Size>]) -> Bool {
   groups.are_members(subset, left)
     or (any at, group in groups.group_of { subset.has(at) and not left.has(group) })
-    or any chunk in needed { lacks_just(subset, chunk, groups, left) }
+    or any chunk in tried { lacks_just(subset, chunk, groups, left) }
 }
 
 spec fn was_tried(chunk: Set<Size>, groups: Groups, left: [Size], history: [Trial]) -> Bool {
@@ -69,15 +69,15 @@ spec fn was_tried(chunk: Set<Size>, groups: Groups, left: [Size], history: [Tria
   }
 }
 
-// The free groups that the last sweep has passed are each known to be needed.
-spec fn cleared_groups_are_needed(
+// The free groups that the last sweep has passed have each been tried alone, with no failure.
+spec fn cleared_groups_were_tried(
   groups: Groups,
   left: [Size],
   sweep: GroupSweep?,
-  needed: [Set<Size>],
+  tried: [Set<Size>],
 ) -> Bool {
   every group in left {
-    if groups.is_free(group, left) and has_cleared(sweep, group) { remembers(needed, [group]) }
+    if groups.is_free(group, left) and has_cleared(sweep, group) { remembers(tried, [group]) }
   }
 }
 
@@ -95,16 +95,16 @@ proof fn chunk_can_go(groups: Groups, left: [Size], sweep: GroupSweep, later: [S
 proof fn unknown_chunk_is_new(
   groups: Groups,
   left: [Size],
-  needed: [Set<Size>],
+  tried: [Set<Size>],
   chunk: [Size],
   later: [Size],
   current: [Size],
   subset: [Size],
 ) {
   require is_in_order(left, groups.count), chunk.size >= 1, every group in chunk { left.has(group) }
-  require is_without(later, left, chunk), not remembers(needed, chunk)
+  require is_without(later, left, chunk), not remembers(tried, chunk)
   require groups.are_members(current, left), groups.are_members(subset, later)
-  claim not is_ruled_out(subset, groups, left, needed)
+  claim not is_ruled_out(subset, groups, left, tried)
   claim subset.size < current.size and every position in subset { current.has(position) }
 
   prove left.has(chunk[0])
@@ -112,7 +112,7 @@ proof fn unknown_chunk_is_new(
   at = groups.first_member(chunk[0])
   prove current.has(at) and not subset.has(at)
   is_shorter(subset, current, groups.group_of.size, at)
-  prove every known in needed {
+  prove every known in tried {
     if lacks_just(subset, known, groups, left) { is_same_set(known, chunk) }
   } by {
     prove every group in left { known.has(group) == chunk.has(group) } by {
@@ -148,7 +148,7 @@ proof fn pass_keeps_memory(
 ) {
   spec groups = before.groups
   spec left = before.left
-  spec needed = before.needed
+  spec tried = before.tried
   spec history = before.history
 
   require is_same_set(chunk, listed), every group in listed { left.has(group) }
@@ -156,8 +156,8 @@ proof fn pass_keeps_memory(
     groups.are_members(trial.subset, rest),
     trial.verdict is not :failed
 
-  claim matches_history(needed + [chunk], groups, left, history + [trial])
-  claim remembers(needed + [chunk], listed)
+  claim matches_history(tried + [chunk], groups, left, history + [trial])
+  claim remembers(tried + [chunk], listed)
 
   prove lacks_just(trial.subset, chunk, groups, left)
 }
@@ -167,29 +167,29 @@ proof fn drop_keeps_memory(
   listed: [Size],
   dropped: Set<Size>,
   later: [Size],
-  needed: [Set<Size>],
+  tried: [Set<Size>],
   subset: [Size],
 ) {
   spec groups = before.groups
   spec left = before.left
-  spec earlier = before.needed
+  spec earlier = before.tried
   spec history = before.history
 
   require is_same_set(dropped, listed), listed.size >= 1, every group in listed { left.has(group) }
   require is_in_order(left, groups.count),
     is_without(later, left, listed),
     groups.are_members(subset, later)
-  require follows(needed, earlier, dropped)
+  require follows(tried, earlier, dropped)
 
-  claim matches_history(needed, groups, later, history + [Trial { subset, verdict: :failed }])
+  claim matches_history(tried, groups, later, history + [Trial { subset, verdict: :failed }])
 
   prove dropped.has(listed[0])
   prove is_without(later, left, dropped.keys())
-  prove every trial in history { is_ruled_out(trial.subset, groups, later, needed) } by {
-    stays_ruled_out(groups, left, later, dropped, earlier, needed, trial.subset)
+  prove every trial in history { is_ruled_out(trial.subset, groups, later, tried) } by {
+    stays_ruled_out(groups, left, later, dropped, earlier, tried, trial.subset)
   }
 
-  prove every chunk in needed { was_tried(chunk, groups, later, history) } by {
+  prove every chunk in tried { was_tried(chunk, groups, later, history) } by {
     prove every was in earlier {
       if is_rest_of(chunk, was, dropped) { was_tried(chunk, groups, later, history) }
     } by {
@@ -200,26 +200,26 @@ proof fn drop_keeps_memory(
 
 proof fn drop_keeps_suspects(
   earlier: [Set<Size>],
-  needed: [Set<Size>],
+  tried: [Set<Size>],
   dropped: Set<Size>,
   sweep: GroupSweep,
   next: GroupSweep?,
   count: Int,
 ) {
   require is_in_order(sweep.ahead, count), is_same_set(dropped, sweep.chunk())
-  require follows(needed, earlier, dropped), remembers_suspects(earlier, some(sweep))
+  require follows(tried, earlier, dropped), remembers_suspects(earlier, some(sweep))
   require if next is some(later) and later.suspected().size > 0 {
     later.suspected() + sweep.chunk() == sweep.suspected()
   }
 
-  claim remembers_suspects(needed, next)
+  claim remembers_suspects(tried, next)
 
   later = next else return
   if later.suspected().size == 0 { return }
   front_is_without_back(later.suspected(), sweep.chunk(), sweep.suspected(), count)
   prove every was in earlier {
     if is_same_set(was, sweep.suspected()) {
-      any chunk in needed {
+      any chunk in tried {
         is_rest_of(chunk, was, dropped) and is_same_set(chunk, later.suspected())
       }
     }
@@ -248,22 +248,22 @@ proof fn stays_ruled_out(
   later: [Size],
   dropped: Set<Size>,
   earlier: [Set<Size>],
-  needed: [Set<Size>],
+  tried: [Set<Size>],
   subset: [Size],
 ) {
   require is_in_order(left, groups.count), is_without(later, left, dropped.keys())
   require dropped.size >= 1, every group in dropped { left.has(group) }
-  require follows(needed, earlier, dropped), is_ruled_out(subset, groups, left, earlier)
-  claim is_ruled_out(subset, groups, later, needed)
+  require follows(tried, earlier, dropped), is_ruled_out(subset, groups, left, earlier)
+  claim is_ruled_out(subset, groups, later, tried)
 
   prove every group in dropped {
     groups.group_of[groups.first_member(group)] == group and not later.has(group)
   }
 
   prove every was in earlier {
-    if lacks_just(subset, was, groups, left) { is_ruled_out(subset, groups, later, needed) }
+    if lacks_just(subset, was, groups, left) { is_ruled_out(subset, groups, later, tried) }
   } by {
-    prove every chunk in needed {
+    prove every chunk in tried {
       if is_rest_of(chunk, was, dropped) { lacks_just(subset, chunk, groups, later) }
     } by {
       shortening_keeps_subset(groups, left, later, dropped, was, chunk, subset)
@@ -294,17 +294,17 @@ proof fn stays_tried(
   }
 }
 
-proof fn needed_group_was_tried(
+proof fn remembered_group_was_tried(
   groups: Groups,
   left: [Size],
   current: [Size],
-  needed: [Set<Size>],
+  tried: [Set<Size>],
   history: [Trial],
   change: Size,
 ) {
   require groups.are_members(current, left), change < groups.group_of.size
-  require remembers(needed, [groups.group_of[change]])
-  require every chunk in needed { was_tried(chunk, groups, left, history) }
+  require remembers(tried, [groups.group_of[change]])
+  require every chunk in tried { was_tried(chunk, groups, left, history) }
   claim any trial in history {
     groups.ties().lacks_group(trial.subset, change, current) and trial.verdict is not :failed
   }
@@ -323,8 +323,8 @@ proof fn free_groups_were_tried(search: GroupSearch) {
     }
   } by {
     members_of_free_groups_are_free(search.groups, search.left, search.current, change)
-    needed_group_was_tried(
-      search.groups, search.left, search.current, search.needed, search.history, change,
+    remembered_group_was_tried(
+      search.groups, search.left, search.current, search.tried, search.history, change,
     )
   }
 }

@@ -4,21 +4,21 @@
 // current set only shrinks. So an earlier subset can only come up again while it's inside the
 // current set, and until then it's still the current set without one chunk.
 
-part proofs/needed
+part proofs/tried
 
 import ./sweep { Chunk }
 
-pub type Needed { pub readonly chunks: Set<Chunk> = Set() }
+pub type Tried { pub readonly chunks: Set<Chunk> = Set() }
 
-pub fn Needed.new() -> Needed { Needed {} }
+pub fn Tried.new() -> Tried { Tried {} }
 
-pub fn Needed.has(self, chunk: Chunk) -> Bool { @chunks.has(chunk) }
+pub fn Tried.has(self, chunk: Chunk) -> Bool { @chunks.has(chunk) }
 
-pub fn Needed.add(edit self, chunk: Chunk) { @chunks.add(chunk) }
+pub fn Tried.add(edit self, chunk: Chunk) { @chunks.add(chunk) }
 
 // Follows the current set as it loses a chunk. A remembered chunk that surrounds that one gets
 // shorter. Any other is forgotten, since no later proposal could match its subset.
-pub fn Needed.follow_drop(edit self, dropped: Chunk) {
+pub fn Tried.follow_drop(edit self, dropped: Chunk) {
   claim @follows(old self, dropped)
 
   var kept = Set<Chunk>()
@@ -42,7 +42,7 @@ fn shortened(chunk: Chunk, dropped: Chunk) -> Chunk {
 // The rest of this file defines terms for the claims.
 
 // This is what the earlier memory becomes when a chunk is dropped.
-pub spec fn Needed.follows(self, earlier: Needed, dropped: Chunk) -> Bool {
+pub spec fn Tried.follows(self, earlier: Tried, dropped: Chunk) -> Bool {
   (every chunk in earlier.chunks {
     if surrounds(chunk, dropped) { @has(shortened(chunk, dropped)) }
   })
@@ -53,7 +53,7 @@ pub spec fn Needed.follows(self, earlier: Needed, dropped: Chunk) -> Bool {
 
 // Whether a subset can't be proposed, as it's the whole current set, or it holds an item that has
 // been dropped, or a remembered chunk stands for it.
-pub spec fn Needed.rules_out(self, subset: [Size], current: [Size]) -> Bool {
+pub spec fn Tried.rules_out(self, subset: [Size], current: [Size]) -> Bool {
   subset == current or is_out_of_reach(subset, current) or any chunk in @chunks {
     chunk.end <= current.size and chunk.cut_from(current) == subset
   }

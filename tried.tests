@@ -1,8 +1,8 @@
 fn after_dropping_4_to_6(start: Size, end: Size) -> List<(Size, Size)> {
-  var needed = Needed.new()
-  needed.add(Chunk { start, end })
-  needed.follow_drop(Chunk { start: 4, end: 6 })
-  needed.chunks.map(chunk => (chunk.start, chunk.end))
+  var tried = Tried.new()
+  tried.add(Chunk { start, end })
+  tried.follow_drop(Chunk { start: 4, end: 6 })
+  tried.chunks.map(chunk => (chunk.start, chunk.end))
 }
 
 test after_dropping_4_to_6 {

@@ -1,6 +1,6 @@
 // Why remembering chunks is as good as remembering whole subsets.
 
-part of needed
+part of tried
 
 spec fn is_ascending(positions: [Size]) -> Bool {
   every j in 0..positions.size {
@@ -9,11 +9,11 @@ spec fn is_ascending(positions: [Size]) -> Bool {
 }
 
 // Dropping a chunk that isn't remembered gives a subset that isn't ruled out.
-pub proof fn unknown_chunk_is_new(needed: Needed, current: [Size], chunk: Chunk) {
-  require is_ascending(current), chunk.end <= current.size, not needed.has(chunk)
-  claim not needed.rules_out(chunk.cut_from(current), current)
+pub proof fn unknown_chunk_is_new(tried: Tried, current: [Size], chunk: Chunk) {
+  require is_ascending(current), chunk.end <= current.size, not tried.has(chunk)
+  claim not tried.rules_out(chunk.cut_from(current), current)
 
-  prove every other in needed.chunks {
+  prove every other in tried.chunks {
     if other.end <= current.size { other.cut_from(current) != chunk.cut_from(current) }
   } by {
     if not surrounds(other, chunk) { others_go_out_of_reach(current, other, chunk) }
@@ -22,8 +22,8 @@ pub proof fn unknown_chunk_is_new(needed: Needed, current: [Size], chunk: Chunk)
 
 // A subset that's ruled out stays so after a drop.
 pub proof fn stays_ruled_out(
-  earlier: Needed,
-  later: Needed,
+  earlier: Tried,
+  later: Tried,
   current: [Size],
   dropped: Chunk,
   subset: [Size],
@@ -52,8 +52,8 @@ pub proof fn stays_ruled_out(
 
 // After a drop, each remembered chunk stands for a subset that one stood for before.
 pub proof fn stands_for_earlier_subset(
-  earlier: Needed,
-  later: Needed,
+  earlier: Tried,
+  later: Tried,
   current: [Size],
   dropped: Chunk,
   chunk: Chunk,
