@@ -159,8 +159,8 @@ pub fn GroupSearch.report(edit self, verdict: Verdict) {
   }
 
   next = sweep.next(@groups, @left, was_dropped: verdict is :failed)
-  prove if verdict is :failed { remembers_suspects(@tried, next) } by {
-    drop_keeps_suspects(old @tried, @tried, Set.of(sweep.chunk()), sweep, next, @groups.count)
+  prove if verdict is :failed { remembers_bisected(@tried, next) } by {
+    drop_keeps_bisected(old @tried, @tried, Set.of(sweep.chunk()), sweep, next, @groups.count)
   }
 
   @sweep = skip_known_chunks(next, @groups, @left, @tried, @history, @start)
@@ -213,14 +213,14 @@ fn skip_known_chunks(
 fn after_drop(tried: [Set<Size>], dropped: Set<Size>) -> List<Set<Size>> {
   claim follows(result, tried, dropped)
 
-  var kept = List<Set<Size>>()
+  var remembered = List<Set<Size>>()
   for at, chunk in tried {
-    invariant follows(kept, tried[..at], dropped)
+    invariant follows(remembered, tried[..at], dropped)
 
-    if chunk.has_all(dropped) { kept.push(chunk.difference(dropped)) }
+    if chunk.has_all(dropped) { remembered.push(chunk.difference(dropped)) }
   }
 
-  kept
+  remembered
 }
 
 // The rest of this file defines terms for the claims.

@@ -24,9 +24,9 @@ pub type GroupSweep {
   // The width of a chunk, unless the sweep is bisecting one.
   stride: Size,
   // While it bisects, this many groups at the back are known not to go together. Otherwise it's 0.
-  suspects: Size = 0,
+  bisected_width: Size = 0,
   pub readonly has_dropped: Bool = false,
-} where ahead.size >= 1 and stride >= 1 and suspects <= ahead.size
+} where ahead.size >= 1 and stride >= 1 and bisected_width <= ahead.size
 
 // Starts on a set of groups. Returns none if the kept ones need all the rest.
 pub fn GroupSweep.first(groups: Groups, left: [Size]) -> GroupSweep? {
@@ -61,12 +61,12 @@ pub fn GroupSweep.next(self, groups: Groups, left: [Size], was_dropped: Bool) ->
     }
   }
 
-  // The suspects are a chunk that stayed, less any part of it that has since been dropped.
-  claim if result is some(sweep) and sweep.suspected().size > 0 {
+  // What's being bisected is a chunk that stayed, less any part of it that has since been dropped.
+  claim if result is some(sweep) and sweep.bisected().size > 0 {
     if was_dropped {
-      sweep.suspected() + @chunk() == @suspected()
+      sweep.bisected() + @chunk() == @bisected()
     } else {
-      sweep.suspected() == @chunk()
+      sweep.bisected() == @chunk()
     }
   }
 
@@ -80,8 +80,8 @@ pub fn GroupSweep.next(self, groups: Groups, left: [Size], was_dropped: Bool) ->
     return if has_dropped { start(groups, left, is_repeat: true) } else { none }
   }
 
-  (stride, suspects) = (@next_stride(was_dropped), @next_suspects(was_dropped))
-  GroupSweep { ahead, stride, suspects, has_dropped }
+  (stride, bisected_width) = (@next_stride(was_dropped), @next_bisected_width(was_dropped))
+  GroupSweep { ahead, stride, bisected_width, has_dropped }
 }
 
 fn start(groups: Groups, left: [Size], is_repeat: Bool) -> GroupSweep? {
@@ -93,7 +93,7 @@ fn start(groups: Groups, left: [Size], is_repeat: Bool) -> GroupSweep? {
 }
 
 fn GroupSweep.width(self) -> Size {
-  if @suspects > 0 { half_of(@suspects) } else { min(@stride, @ahead.size) }
+  if @bisected_width > 0 { half_of(@bisected_width) } else { min(@stride, @ahead.size) }
 }
 
 fn GroupSweep.next_ahead(self, groups: Groups, was_dropped: Bool) -> List<Size> {
@@ -103,16 +103,16 @@ fn GroupSweep.next_ahead(self, groups: Groups, was_dropped: Bool) -> List<Size> 
   if @width() > 1 { @ahead } else { groups.not_needed_by(@chunk(), @ahead) }
 }
 
-fn GroupSweep.next_suspects(self, was_dropped: Bool) -> Size {
+fn GroupSweep.next_bisected_width(self, was_dropped: Bool) -> Size {
   if was_dropped {
-    return if @suspects > 0 { @suspects - @width() } else { 0 }
+    return if @bisected_width > 0 { @bisected_width - @width() } else { 0 }
   }
 
   if @width() > 1 { @width() } else { 0 }
 }
 
 fn GroupSweep.next_stride(self, was_dropped: Bool) -> Size {
-  if @suspects > 0 { return @stride }
+  if @bisected_width > 0 { return @stride }
   if was_dropped { min(2 * @width(), @ahead.size - @width()) } else { half_of(@stride) }
 }
 
@@ -122,7 +122,7 @@ fn half_of(count: Size) -> Size { (count + 1) / 2 }
 // The rest of this file defines terms for the claims.
 
 // The groups that are being bisected, if any.
-pub spec fn GroupSweep.suspected(self) -> [Size] { @ahead[@ahead.size - @suspects..] }
+pub spec fn GroupSweep.bisected(self) -> [Size] { @ahead[@ahead.size - @bisected_width..] }
 
 // These are some of the set's groups, and none is kept or is needed by the rest of the set.
 pub spec fn can_drop_from_back(groups: Groups, part: [Size], set: [Size]) -> Bool {

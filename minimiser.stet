@@ -54,10 +54,10 @@ pub fn minimise<T: Copy, E>(items: [T], judge: fn([T]) -> Verdict fails E) -> Li
   // The result is in the original order too. This restates the first two claims by what the judge
   // really said, so it also covers a judge that uses ports or keeps state, which they don't.
   claim if succeeds {
-    any kept: List<Size> {
-      is_in_order(kept, items.size)
-        and is_picked(result, items, kept)
-        and was_judged_minimal(kept, items.size)
+    any left: List<Size> {
+      is_in_order(left, items.size)
+        and is_picked(result, items, left)
+        and was_judged_minimal(left, items.size)
     }
   }
 
@@ -515,10 +515,10 @@ spec fn was_only_cause_blamed(blamed: Cause) -> Bool {
 
 // These are the whole list, or the judge said that they fail. It has also been asked about them
 // without each single one, and said that those don't.
-spec fn was_judged_minimal(kept: [Size], total: Int) -> Bool {
-  (is_full_list(kept, total) or any ask(_, asked, _) returned :failed { asked == kept })
-    and every at in 0..kept.size {
-      any ask(_, asked, _) returned verdict { asked == kept.without(at) and verdict is not :failed }
+spec fn was_judged_minimal(left: [Size], total: Int) -> Bool {
+  (is_full_list(left, total) or any ask(_, asked, _) returned :failed { asked == left })
+    and every at in 0..left.size {
+      any ask(_, asked, _) returned verdict { asked == left.without(at) and verdict is not :failed }
     }
 }
 

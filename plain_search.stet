@@ -131,10 +131,10 @@ pub fn PlainSearch.report(edit self, verdict: Verdict) {
       tried.stays_ruled_out(old @tried, @tried, old @current, chunk, trial.subset)
     }
 
-    prove every kept in @tried.chunks {
-      kept.end <= @current.size and did_not_fail(old @history, kept.cut_from(@current))
+    prove every remembered in @tried.chunks {
+      remembered.end <= @current.size and did_not_fail(old @history, remembered.cut_from(@current))
     } by {
-      tried.stands_for_earlier_subset(old @tried, @tried, old @current, chunk, kept)
+      tried.stands_for_earlier_subset(old @tried, @tried, old @current, chunk, remembered)
     }
   } else {
     @tried.add(chunk)

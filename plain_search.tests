@@ -15,12 +15,12 @@ fn run_plain(size: Size, judge: fn([Size]) -> Verdict) -> (List<Size>, List<Seen
 
 test "an empty list needs no trials" { expect run_plain(0, _ => :failed) == ([], []) }
 
-test "a last item is only kept if the empty subset doesn't fail" {
+test "a last item only stays if the empty subset doesn't fail" {
   expect run_plain(1, _ => :passed).0 == [0]
   expect run_plain(each(1, 2, 7), _ => :failed).0 == []
 }
 
-test "everything is kept if no subset fails" {
+test "everything stays if no subset fails" {
   verdict = each(Verdict.passed, :unresolved)
   expect run_plain(5, _ => verdict).0 == [0, 1, 2, 3, 4]
 }

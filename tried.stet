@@ -21,12 +21,12 @@ pub fn Tried.add(edit self, chunk: Chunk) { @chunks.add(chunk) }
 pub fn Tried.follow_drop(edit self, dropped: Chunk) {
   claim @follows(old self, dropped)
 
-  var kept = Set<Chunk>()
+  var remembered = Set<Chunk>()
   for chunk in @chunks {
-    if surrounds(chunk, dropped) { kept.add(shortened(chunk, dropped)) }
+    if surrounds(chunk, dropped) { remembered.add(shortened(chunk, dropped)) }
   }
 
-  @chunks = kept
+  @chunks = remembered
 }
 
 fn surrounds(outer: Chunk, inner: Chunk) -> Bool {

@@ -24,7 +24,7 @@ pub spec fn is_closing_in(
   (culprit, held) = (blamed.culprit, also_held(blamed, left))
   count >= 1
     and left.size + (if sweep.has_dropped { 1 } else { 0 }) <= count
-    and (sweep.suspects == 0 or has_to_stay(sweep.suspected(), blamed, left))
+    and (sweep.bisected_width == 0 or has_to_stay(sweep.bisected(), blamed, left))
     and (is_sweeping(
       groups,
       left,
@@ -80,7 +80,7 @@ spec fn ends_within(sweep: GroupSweep, stays: Int, count: Int, budget: Int) -> B
 
   claim if result { budget >= 0 }
 
-  if sweep.suspects == 0 {
+  if sweep.bisected_width == 0 {
     return can_finish(sweep.ahead.size, sweep.stride, stays, count, budget)
   }
 
@@ -89,7 +89,7 @@ spec fn ends_within(sweep: GroupSweep, stays: Int, count: Int, budget: Int) -> B
     sweep.stride,
     stays - 1,
     count,
-    budget - ceil_log2(sweep.suspects),
+    budget - ceil_log2(sweep.bisected_width),
   )
 }
 
@@ -104,7 +104,7 @@ spec fn is_confirming(
 ) -> Bool {
   not sweep.has_dropped
     and sweep.stride == 1
-    and sweep.suspects == 0
+    and sweep.bisected_width == 0
     and has_only_passed(groups, left, [], one, other)
     and count_of(sweep.ahead, one, other) <= budget
 }
@@ -133,11 +133,11 @@ spec fn count_of(set: [Size], one: Size, other: Size) -> Int {
   (if set.has(one) { 1 } else { 0 }) + if other != one and set.has(other) { 1 } else { 0 }
 }
 
-// A last suspect costs no trial, since its verdict is known.
+// A bisection's last group costs no trial, since its verdict is known.
 pub spec fn trials_for_chunk(sweep: GroupSweep) -> Int {
-  claim result == 1 or result == 0 and sweep.suspected() == sweep.chunk()
+  claim result == 1 or result == 0 and sweep.bisected() == sweep.chunk()
 
-  if sweep.suspects == 1 { 0 } else { 1 }
+  if sweep.bisected_width == 1 { 0 } else { 1 }
 }
 
 // `later` is the set that's left after a verdict on the sweep's chunk.
@@ -259,7 +259,7 @@ pub proof fn sweep_keeps_closing_in(
   step_passes_no_others(groups, left, later, sweep, was_dropped, culprit, other)
   if was_dropped {
     is_shorter(later, left, groups.count, sweep.chunk()[0])
-    if sweep.suspects > 0 { other_suspects_stay(groups, left, later, sweep, blamed) }
+    if sweep.bisected_width > 0 { other_half_stays(groups, left, later, sweep, blamed) }
   }
 
   next = sweep.next(groups, later, was_dropped)
@@ -276,7 +276,7 @@ pub proof fn sweep_keeps_closing_in(
 
   if rest.size > 0 {
     prove next is some(ongoing)
-      and (ongoing.suspects == 0 or has_to_stay(ongoing.suspected(), blamed, later))
+      and (ongoing.bisected_width == 0 or has_to_stay(ongoing.bisected(), blamed, later))
   } else if was_dropped or sweep.has_dropped {
     repeat_closes_in(groups, later, blamed, other, count, budget - trials_for_chunk(sweep))
   }
@@ -309,22 +309,22 @@ proof fn step_passes_no_others(
       - if not was_dropped and sweep.chunk().size == 1 { 1 } else { 0 }
 }
 
-// If half of the suspects can go, the other half has to stay.
-proof fn other_suspects_stay(
+// If half of what's being bisected can go, the other half has to stay.
+proof fn other_half_stays(
   groups: Groups,
   left: [Size],
   later: [Size],
   sweep: GroupSweep,
   blamed: Cause,
 ) {
-  require is_step(groups, left, later, sweep, true), sweep.suspects > 0
-  require has_to_stay(sweep.suspected(), blamed, left), not has_to_stay(sweep.chunk(), blamed, left)
-  claim sweep.suspects > 1
+  require is_step(groups, left, later, sweep, true), sweep.bisected_width > 0
+  require has_to_stay(sweep.bisected(), blamed, left), not has_to_stay(sweep.chunk(), blamed, left)
+  claim sweep.bisected_width > 1
   claim has_to_stay(sweep.next_ahead(groups, true), blamed, later)
     or sweep.next_ahead(groups, true).has(blamed.needed)
       and also_held(blamed, left) == blamed.needed
   claim sweep.next(groups, later, was_dropped: true) is some(next)
-    and has_to_stay(next.suspected(), blamed, later)
+    and has_to_stay(next.bisected(), blamed, later)
 }
 
 // `stays` groups that are ahead may have to stay before the step, and `fewer` after it.
@@ -348,7 +348,7 @@ proof fn step_ends_within(
   require is_in_order(sweep.ahead, groups.count), can_drop_from_back(groups, remaining, later)
   require ends_within(sweep, stays, count, budget), 0 <= fewer <= stays
   require if was_dropped {
-    sweep.suspects == 0 or sweep.suspects > 1 and fewer >= 1
+    sweep.bisected_width == 0 or sweep.bisected_width > 1 and fewer >= 1
   } else if sweep.chunk().size == 1 {
     fewer < stays
   } else {
@@ -367,14 +367,14 @@ proof fn step_ends_within(
   rest = sweep.next_ahead(groups, was_dropped).size
 
   // A chunk that's dropped whole uses up one doubling.
-  if was_dropped and sweep.suspects == 0 { return }
+  if was_dropped and sweep.bisected_width == 0 { return }
 
   // The sweep is on its way to a group that stays, and will have this stride and budget after it.
-  if sweep.suspects == 0 { can_finish_after_stay(size, stride, stays, count, budget) }
-  (later_stride, spare) = if sweep.suspects == 0 {
+  if sweep.bisected_width == 0 { can_finish_after_stay(size, stride, stays, count, budget) }
+  (later_stride, spare) = if sweep.bisected_width == 0 {
     ((stride + 1) / 2, budget - 1 - ceil_log2(width))
   } else {
-    (stride, budget - ceil_log2(sweep.suspects))
+    (stride, budget - ceil_log2(sweep.bisected_width))
   }
 
   if not was_dropped and width == 1 {
@@ -390,7 +390,7 @@ proof fn step_ends_within(
       budget - trials_for_chunk(sweep),
     )
   } else {
-    suspects = if was_dropped { sweep.suspects - width } else { width }
+    bisected_width = if was_dropped { sweep.bisected_width - width } else { width }
     less_can_finish(
       size - 1,
       later_stride,
@@ -399,7 +399,7 @@ proof fn step_ends_within(
       spare,
       rest - 1,
       fewer - 1,
-      budget - 1 - ceil_log2(suspects),
+      budget - 1 - ceil_log2(bisected_width),
     )
   }
 }

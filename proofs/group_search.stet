@@ -28,14 +28,14 @@ spec fn is_sound(
 ) -> Bool {
   (if next is some(sweep) { can_drop_from_back(groups, sweep.ahead, left) })
     and cleared_groups_were_tried(groups, left, next, tried)
-    and remembers_suspects(tried, next)
+    and remembers_bisected(tried, next)
     and is_on_course(history, groups, left, next, start)
 }
 
-// So a bisection that comes down to one suspect needs no trial to confirm it.
-spec fn remembers_suspects(tried: [Set<Size>], next: GroupSweep?) -> Bool {
+// So a bisection that comes down to one group needs no trial to confirm it.
+spec fn remembers_bisected(tried: [Set<Size>], next: GroupSweep?) -> Bool {
   sweep = next else return true
-  sweep.suspected().size == 0 or remembers(tried, sweep.suspected())
+  sweep.bisected().size == 0 or remembers(tried, sweep.bisected())
 }
 
 spec fn remembers(tried: [Set<Size>], chunk: [Size]) -> Bool {
@@ -198,7 +198,7 @@ proof fn drop_keeps_memory(
   }
 }
 
-proof fn drop_keeps_suspects(
+proof fn drop_keeps_bisected(
   earlier: [Set<Size>],
   tried: [Set<Size>],
   dropped: Set<Size>,
@@ -207,20 +207,20 @@ proof fn drop_keeps_suspects(
   count: Int,
 ) {
   require is_in_order(sweep.ahead, count), is_same_set(dropped, sweep.chunk())
-  require follows(tried, earlier, dropped), remembers_suspects(earlier, some(sweep))
-  require if next is some(later) and later.suspected().size > 0 {
-    later.suspected() + sweep.chunk() == sweep.suspected()
+  require follows(tried, earlier, dropped), remembers_bisected(earlier, some(sweep))
+  require if next is some(later) and later.bisected().size > 0 {
+    later.bisected() + sweep.chunk() == sweep.bisected()
   }
 
-  claim remembers_suspects(tried, next)
+  claim remembers_bisected(tried, next)
 
   later = next else return
-  if later.suspected().size == 0 { return }
-  front_is_without_back(later.suspected(), sweep.chunk(), sweep.suspected(), count)
+  if later.bisected().size == 0 { return }
+  front_is_without_back(later.bisected(), sweep.chunk(), sweep.bisected(), count)
   prove every was in earlier {
-    if is_same_set(was, sweep.suspected()) {
+    if is_same_set(was, sweep.bisected()) {
       any chunk in tried {
-        is_rest_of(chunk, was, dropped) and is_same_set(chunk, later.suspected())
+        is_rest_of(chunk, was, dropped) and is_same_set(chunk, later.bisected())
       }
     }
   }

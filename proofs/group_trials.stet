@@ -16,7 +16,7 @@ pub spec fn most_group_trials(next: GroupSweep?, size: Int) -> Int {
 
 // A limit on the chunks of several groups that are offered, if nothing more is dropped.
 spec fn most_wide_chunks(sweep: GroupSweep) -> Int {
-  max(sweep.suspects - 2, 0) + max(2 * sweep.stride - 3, 0)
+  max(sweep.bisected_width - 2, 0) + max(2 * sweep.stride - 3, 0)
 }
 
 pub proof fn most_trials_grow(sweep: GroupSweep, low: Int, high: Int) {

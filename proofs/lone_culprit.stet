@@ -70,7 +70,7 @@ proof fn trial_stays_on_course(
   }
 }
 
-// A chunk that's skipped has been tried, so it has the culprit, and would have been kept anyway.
+// A chunk that's skipped has been tried, so it has the culprit, and would have stayed anyway.
 proof fn skip_stays_on_course(
   history: [Trial],
   current: [Size],

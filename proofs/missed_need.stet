@@ -23,7 +23,7 @@ spec fn is_on_course_for_causes(
   }
 }
 
-// The sweep has at most four chunks, has only kept those two, and the search ends within the
+// The sweep has at most four chunks, only those two have stayed, and the search ends within the
 // budget.
 spec fn is_quartering(next: Sweep?, current: [Size], blamed: Cause, budget: Int) -> Bool {
   opaque
@@ -125,7 +125,7 @@ proof fn trial_keeps_causes_on_course(
   }
 }
 
-// A chunk that's skipped has been tried, so it would have been kept anyway.
+// A chunk that's skipped has been tried, so it would have stayed anyway.
 proof fn skip_keeps_causes_on_course(
   history: [Trial],
   current: [Size],

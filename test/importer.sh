@@ -41,7 +41,7 @@ fn narrow_patches(max_trials: Int) -> Text {
 fn narrow_lines(text: Str) -> Text {
   left = minimise(text.lines(), lines => {
     words = lines.flat_map(line => line.words().list())
-    fails_if(minimise(words, kept => fails_if(kept.has("crash"))).has("crash"))
+    fails_if(minimise(words, subset => fails_if(subset.has("crash"))).has("crash"))
   })
 
   left.join(" / ")
