@@ -11,42 +11,46 @@ import ./trials { Trial, Verdict, one_more }
 
 pub type HunchSearch {
   pub readonly search: AnySearch,
-  // The first proposal. It's empty if there's no hunch, or if that comes to the whole list.
-  pub readonly hunch: List<Size> = [],
-  stage: Stage = :settled,
+  // This is none if there are no suspects, or if they come to the whole list.
+  pub readonly first: HunchTrial? = none,
   // The trials as the caller saw them.
   pub readonly history: ProofOnly<List<Trial>> = proof_only([]),
 }
-  claim if @hunch.size == 0 {
-    @stage is :settled
-  } else {
-    @search.ties().allows(@hunch) and @hunch.size < @search.total()
+  claim if @first is some(first) {
+    @search.ties().allows(first.subset) and 0 < first.subset.size < @search.total()
   }
-  // The hunch is the first trial, and the search only starts inside it if that fails.
-  claim if @hunch.size > 0 {
-    @stage is :waiting or @history.size > 0 and @history[0].subset == @hunch
+  // The hunch's subset is the first trial, and the search only starts inside it if that fails.
+  claim if @first is some(first) {
+    first.stage is :waiting or @history.size > 0 and @history[0].subset == first.subset
   }
-  claim @has_failed() == (@stage is :judged(:failed))
-  claim if @has_failed() {
-    @search.start() == @hunch
+  claim if @first is some(first) { @has_failed() == (first.stage is :judged(:failed)) }
+  claim if @has_failed() and @first is some(first) {
+    @search.start() == first.subset
   } else {
     is_full_list(@search.start(), @search.total())
   }
-  claim agrees(@history, @search.history(), @hunch, @stage)
+  claim agrees(@history, @search.history(), @first)
   // The search isn't waiting for a verdict that's known.
-  claim if @stage is :judged(_) and @search.proposal() is some(subset) { subset != @hunch }
+  claim if @first is some(first)
+      and first.stage is :judged(_)
+      and @search.proposal() is some(subset) {
+        subset != first.subset
+      }
   // The current set is inside every subset that has failed.
   claim every trial in @history {
     if trial.verdict is :failed { is_inside(@search.current(), trial.subset) }
   }
 
+// The trial of the suspects, the kept changes and all that those need.
+pub type HunchTrial { pub readonly subset: List<Size>, stage: Stage }
+
 type Stage =
-  // The hunch is the proposal.
+  // Its subset is the proposal.
   | waiting
-  // The hunch has had a trial that the search hasn't counted.
+  // It has had this verdict, which the search hasn't counted.
   | judged(Verdict)
-  // There's no hunch, or the search has come to the same subset and been given its verdict.
-  | settled
+  // The search has come to the same subset by itself, and has been given that verdict.
+  | counted
 
 // Takes a search that has had no trials.
 pub fn HunchSearch.new(take search: AnySearch, suspects: [Int]) -> HunchSearch
@@ -60,17 +64,22 @@ pub fn HunchSearch.new(take search: AnySearch, suspects: [Int]) -> HunchSearch
     identical(result.search, old search) and result.history.size == 0
   }
 
-  claim if succeeds { result.search.ties().is_hunch_for(suspects, result.hunch) }
+  claim if succeeds {
+    match result.subset() {
+      some(subset) => result.search.ties().is_subset_for(suspects, subset)
+      none => result.search.ties().is_no_hunch(suspects)
+    }
+  }
 
   if suspects.is_empty() { return HunchSearch.without_hunch(search) }
 
-  hunch = search.subset_for(suspects)
-  if hunch.size == search.total() {
-    proof all_in_order_is_full(hunch, size)
+  subset = search.subset_for(suspects)
+  if subset.size == search.total() {
+    proof all_in_order_is_full(subset, size)
     return HunchSearch.without_hunch(search)
   }
 
-  HunchSearch { search, hunch, stage: :waiting }
+  HunchSearch { search, first: HunchTrial { subset, stage: :waiting } }
 }
 
 pub fn HunchSearch.without_hunch(take search: AnySearch) -> HunchSearch {
@@ -89,7 +98,7 @@ pub fn HunchSearch.is_finished(self) -> Bool {
     }
   }
 
-  @stage is not :waiting and @search.is_finished()
+  @first?.stage is not some(:waiting) and @search.is_finished()
 }
 
 pub fn HunchSearch.proposal(self) -> List<Size>? {
@@ -102,14 +111,16 @@ pub fn HunchSearch.proposal(self) -> List<Size>? {
       and every trial in @history { trial.subset != subset }
   }
 
-  claim if @hunch.size > 0 and @history.size == 0 { result is some(subset) and subset == @hunch }
-
-  // While the hunch waits, the current set is the full list.
-  prove if @stage is :waiting {
-    every position in @hunch { @search.current()[position] == position }
+  claim if @subset() is some(suspected) and @history.size == 0 {
+    result is some(subset) and subset == suspected
   }
 
-  if @stage is :waiting { @hunch } else { @search.proposal() }
+  // While the hunch waits, the current set is the full list.
+  prove if @first is some(first) and first.stage is :waiting {
+    every position in first.subset { @search.current()[position] == position }
+  }
+
+  if @first is some(first) and first.stage is :waiting { first.subset } else { @search.proposal() }
 }
 
 pub fn HunchSearch.report(edit self, verdict: Verdict) {
@@ -117,24 +128,27 @@ pub fn HunchSearch.report(edit self, verdict: Verdict) {
   claim (old self).proposal() is some(subset)
     and @history == old @history + [Trial { subset, verdict }]
     and @search.current() == if verdict is :failed { subset } else { (old @search).current() }
-  claim @hunch == old @hunch and @search.total() == (old @search).total()
+  claim @subset() == (old self).subset() and @search.total() == (old @search).total()
   claim identical(@search.ties(), (old @search).ties())
   claim (@search is :plain(_)) == (old @search is :plain(_))
   claim terminates
 
   spec subset = @proposal() else []
   @history = proof_only(@history + [Trial { subset, verdict }])
-  if @stage is :waiting {
-    @stage = :judged(verdict)
-    if verdict is :failed { @search.start_inside(@hunch) }
+  if edit @first is some(first) and first.stage is :waiting {
+    first.stage = :judged(verdict)
+    if verdict is :failed { @search.start_inside(first.subset) }
   } else {
     @search.report(verdict)
   }
 
   // The search may come to a wrong hunch's subset by itself, and no subset is proposed twice.
-  if @stage is :judged(known) and known is not :failed and @search.proposal() == some(@hunch) {
+  if edit @first is some(first)
+      and first.stage is :judged(known)
+      and known is not :failed
+      and @search.proposal() == some(first.subset) {
     @search.report(known)
-    @stage = :settled
+    first.stage = :counted
   }
 }
 
@@ -142,14 +156,14 @@ pub fn HunchSearch.trials(self) -> Int {
   claim result == @exact_trials()
 
   counted = @search.trials()
-  if @stage is :judged(_) { one_more(counted) } else { counted }
+  if @first?.stage is some(:judged(_)) { one_more(counted) } else { counted }
 }
 
 pub fn HunchSearch.unresolved_trials(self) -> Int {
   claim result == @history.count(trial => trial.verdict is :unresolved)
 
   counted = @search.unresolved_trials()
-  if @stage is :judged(:unresolved) { one_more(counted) } else { counted }
+  if @first?.stage is some(:judged(:unresolved)) { one_more(counted) } else { counted }
 }
 
 // The rest of this file defines terms for the claims.
@@ -157,7 +171,7 @@ pub fn HunchSearch.unresolved_trials(self) -> Int {
 // The number of trials, which can't overflow here, and its limits.
 pub spec fn HunchSearch.exact_trials(self) -> Int {
   spec size = @searched_size()
-  spec extra = extra_trials(@hunch)
+  spec extra = extra_trials(has_hunch: @first is not none)
 
   claim result == @history.size and result <= size * size + extra
   claim if not @is_finished() { result < @search.total() * @search.total() + extra }
@@ -180,24 +194,28 @@ pub spec fn HunchSearch.exact_trials(self) -> Int {
     prove blamed.is_possible(@search.history(), @search.start(), @search.total())
   }
 
-  @search.trials() + if @stage is :judged(_) { 1 } else { 0 }
+  @search.trials() + if @first?.stage is some(:judged(_)) { 1 } else { 0 }
 }
 
+// The hunch's subset, or none if it's as if there were no hunch.
+pub spec fn HunchSearch.subset(self) -> [Size]? { (try @first).subset }
+
 pub spec fn HunchSearch.has_failed(self) -> Bool {
-  @hunch.size > 0 and @history.size > 0 and @history[0].verdict is :failed
+  @first is not none and @history.size > 0 and @history[0].verdict is :failed
 }
 
 // The size of the list whose limits on trials apply.
 pub spec fn HunchSearch.searched_size(self) -> Int {
-  if @has_failed() { @hunch.size } else { @search.total() }
+  if @has_failed() and @first is some(first) { first.subset.size } else { @search.total() }
 }
 
 // The caller has seen the search's trials, and the hunch's if the search hasn't counted it.
-spec fn agrees(seen: [Trial], counted: [Trial], hunch: [Size], stage: Stage) -> Bool {
-  match stage {
+spec fn agrees(seen: [Trial], counted: [Trial], hunch_trial: HunchTrial?) -> Bool {
+  first = hunch_trial else return seen == counted
+  match first.stage {
     :waiting => seen.size == 0 and counted.size == 0
-    :judged(verdict) => seen == [Trial { subset: hunch, verdict }] + counted
-    :settled => seen.size == counted.size
+    :judged(verdict) => seen == [Trial { subset: first.subset, verdict }] + counted
+    :counted => seen.size == counted.size
       and (every trial in seen { counted.has(trial) })
       and (every trial in counted { seen.has(trial) })
       and seen.count(trial => trial.verdict is :unresolved)

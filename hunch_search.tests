@@ -18,13 +18,13 @@ fn run_with_hunch(
 fn check_hunch(model: Model, suspects: [Int], judge: fn([Size]) -> Verdict) -> (List<Size>, Int) {
   (left, trials) = run_with_hunch(model, suspects, judge)
   (usual_left, usual_trials) = run_with_hunch(model, [], judge)
-  if model.hunch_for(suspects) is some(hunch) {
-    expect trials[0].subset == hunch
-    if judge(hunch) is :failed {
-      expect trials.size <= 1 + hunch.size * hunch.size
+  if model.subset_for(suspects) is some(first) {
+    expect trials[0].subset == first
+    if judge(first) is :failed {
+      expect trials.size <= 1 + first.size * first.size
     } else {
       expect left == usual_left
-      expect trials[1..] == usual_trials.filter(trial => trial.subset != hunch)
+      expect trials[1..] == usual_trials.filter(trial => trial.subset != first)
     }
   } else {
     expect left == usual_left and trials == usual_trials
@@ -91,7 +91,7 @@ test "a lone culprit takes one trial more than the limit for the set that's sear
   (left, trials) = check_hunch(model, suspects, subset => fails_if(subset.has(culprit)))
   expect left == model.with_all_needed(model.kept + [culprit])
 
-  hunch = model.hunch_for(suspects) else []
-  limit = Model { size: if hunch.has(culprit) { hunch.size } else { size } }.culprit_limit()
+  first = model.subset_for(suspects) else []
+  limit = Model { size: if first.has(culprit) { first.size } else { size } }.culprit_limit()
   expect trials <= 1 + if model == Model { size } { limit - 2 } else { limit }
 }

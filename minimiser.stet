@@ -117,6 +117,8 @@ pub fn minimise_with_needs<T: Copy, E>(
   kept: [Int] = [],
   hunch: [Int] = [],
 ) -> List<T> fails E | NoSuchPosition {
+  spec extra = extra_trials(has_hunch: hunch.size > 0)
+
   // The judge isn't asked anything unless every position is inside the list.
   claim before ask(_, _, _) { are_all_inside(needs, kept + hunch, items.size) }
   claim fails == (not are_all_inside(needs, kept + hunch, items.size) or ask failed _)
@@ -128,19 +130,19 @@ pub fn minimise_with_needs<T: Copy, E>(
   }
 
   claim before ask(_, positions, _) { ask(positions: positions) never called }
-  claim ask.calls.size <= items.size * items.size + extra_trials(hunch)
+  claim ask.calls.size <= items.size * items.size + extra
 
   // A lone culprit takes logarithmically many.
   claim every culprit in 0..items.size {
     if succeeds and was_only_culprit_blamed(culprit) {
-      ask.calls.size <= 2 * ceil_log2(items.size) + 3 + extra_trials(hunch)
+      ask.calls.size <= 2 * ceil_log2(items.size) + 3 + extra
     }
   }
 
   // So does one culprit with one missed need.
   claim every blamed: Cause {
     if succeeds and blamed.is_below(items.size) and was_only_cause_blamed(blamed) {
-      ask.calls.size <= most_cause_trials(items.size) + extra_trials(hunch)
+      ask.calls.size <= most_cause_trials(items.size) + extra
     }
   }
 
@@ -151,12 +153,12 @@ pub fn minimise_with_needs<T: Copy, E>(
     }
   }
 
-  // It's shown the hunch first, unless that's empty or comes to the whole list.
+  // It's shown the hunch's subset first, unless the hunch is empty or comes to the whole list.
   claim before ask(_, positions, _) {
     any AnySearch.new(_, _, _) returned start {
       ask.calls.size > 0
-        or start.ties().is_hunch_for(hunch, positions)
-        or start.ties().is_hunch_for(hunch, [])
+        or start.ties().is_subset_for(hunch, positions)
+        or start.ties().is_no_hunch(hunch)
     }
   }
 
@@ -181,12 +183,12 @@ pub fn minimise_with_needs<T: Copy, E>(
 
   var narrowing = HunchSearch.new(AnySearch.new(items.size, needs, kept), hunch)
   spec first_ties = narrowing.search.ties()
-  spec first_hunch = narrowing.hunch
+  spec hunch_subset = narrowing.subset()
   while narrowing.proposal() is some(positions) {
     decreases items.size * items.size + 1 - narrowing.exact_trials()
     invariant narrowing.search.total() == items.size
       and identical(narrowing.search.ties(), first_ties)
-    invariant narrowing.hunch == first_hunch
+    invariant narrowing.subset() == hunch_subset
     invariant ask.calls.size == narrowing.exact_trials() and ask never failed
     invariant every ask(_, asked, _) returned verdict {
       any trial in narrowing.history { trial.subset == asked and trial.verdict == verdict }
@@ -197,7 +199,7 @@ pub fn minimise_with_needs<T: Copy, E>(
     }
 
     // There's room for this trial, even if the judge fails and it's never reported.
-    prove ask.calls.size < items.size * items.size + extra_trials(hunch)
+    prove ask.calls.size < items.size * items.size + extra
     narrowing.report(ask(items, positions, judge))
   }
 
@@ -246,7 +248,7 @@ Progress is Shown {
 pub fn Minimiser.new(take items: List<T>) -> Minimiser<T> {
   claim identical(result.items, old items) and result.history().size == 0
   claim is_full_list(result.current_positions(), result.items.size)
-  claim result.is_plain() and result.ties().are_for([], []) and result.hunch().size == 0
+  claim result.is_plain() and result.ties().are_for([], []) and result.hunch_subset() is none
 
   size = items.size
   Minimiser { items, narrowing: HunchSearch.without_hunch(:plain(PlainSearch.new(size))) }
@@ -271,8 +273,13 @@ pub fn Minimiser.with_needs(
   claim if succeeds { is_full_list(result.current_positions(), result.items.size) }
   claim if succeeds { result.ties().are_for(needs, kept) }
   claim if succeeds and needs.is_empty() and kept.is_empty() { result.is_plain() }
-  claim if succeeds and hunch.is_empty() { result.hunch().size == 0 }
-  claim if succeeds { result.ties().is_hunch_for(hunch, result.hunch()) }
+  claim if succeeds and hunch.is_empty() { result.hunch_subset() is none }
+  claim if succeeds {
+    match result.hunch_subset() {
+      some(subset) => result.ties().is_subset_for(hunch, subset)
+      none => result.ties().is_no_hunch(hunch)
+    }
+  }
 
   size = items.size
   Minimiser { items, narrowing: HunchSearch.new(AnySearch.new(size, needs, kept), hunch) }
@@ -298,7 +305,7 @@ pub fn Minimiser.report(edit self, verdict: Verdict) {
       == if verdict is :failed { subset } else { (old self).current_positions() }
 
   claim identical(@items, old @items) and @is_plain() == (old self).is_plain()
-  claim identical(@ties(), (old self).ties()) and @hunch() == (old self).hunch()
+  claim identical(@ties(), (old self).ties()) and @hunch_subset() == (old self).hunch_subset()
   claim terminates
 
   @narrowing.report(verdict)
@@ -341,7 +348,7 @@ pub fn Minimiser.is_finished(self) -> Bool {
 }
 
 pub fn Minimiser.progress(self) -> Progress {
-  spec extra = extra_trials(@hunch())
+  spec extra = extra_trials(has_hunch: @hunch_subset() is not none)
 
   claim result.total == @items.size and result.remaining == @current_positions().size
   claim result.trials == @history().size
@@ -374,16 +381,24 @@ pub fn Minimiser.progress(self) -> Progress {
   }
 
   // After a hunch that failed, the limits are those for a list of its size.
-  claim if @has_hunch_failed() { result.trials <= 1 + @hunch().size * @hunch().size }
+  claim if @has_hunch_failed() and @hunch_subset() is some(first) {
+    result.trials <= 1 + first.size * first.size
+  }
+
   claim every culprit in 0..@items.size {
-    if @has_hunch_failed() and is_lone_culprit(@history(), culprit) {
-      result.trials <= 1 + 2 * ceil_log2(@hunch().size) + if @is_plain() { 1 } else { 3 }
+    if @has_hunch_failed()
+        and @hunch_subset() is some(first)
+        and is_lone_culprit(@history(), culprit) {
+      result.trials <= 1 + 2 * ceil_log2(first.size) + if @is_plain() { 1 } else { 3 }
     }
   }
 
   claim every blamed: Cause {
-    if @has_hunch_failed() and blamed.is_below(@items.size) and blamed.explains(@history()) {
-      result.trials <= 1 + most_cause_trials(@hunch().size)
+    if @has_hunch_failed()
+        and @hunch_subset() is some(first)
+        and blamed.is_below(@items.size)
+        and blamed.explains(@history()) {
+      result.trials <= 1 + most_cause_trials(first.size)
     }
   }
 
@@ -416,11 +431,13 @@ pub fn Minimiser.proposal_positions(self) -> List<Size>? {
   }
 
   // A hunch comes first, and once it has failed, nothing outside it is proposed.
-  claim if @hunch().size > 0 and @history().size == 0 {
-    result is some(subset) and subset == @hunch()
+  claim if @hunch_subset() is some(first) and @history().size == 0 {
+    result is some(subset) and subset == first
   }
 
-  claim if @has_hunch_failed() and result is some(subset) { is_inside(subset, @hunch()) }
+  claim if @has_hunch_failed() and @hunch_subset() is some(first) and result is some(subset) {
+    is_inside(subset, first)
+  }
 
   @narrowing.proposal()
 }
@@ -440,7 +457,7 @@ pub fn Minimiser.current_positions(self) -> [Size] {
   }
 
   // It has nothing from outside a hunch that failed.
-  claim if @has_hunch_failed() { is_inside(result, @hunch()) }
+  claim if @has_hunch_failed() and @hunch_subset() is some(first) { is_inside(result, first) }
 
   @narrowing.search.current()
 }
@@ -487,8 +504,12 @@ pub type Ties = ties.Ties
 
 pub spec fn Minimiser.ties(self) -> Ties { @narrowing.search.ties() }
 
-// The positions that the hunch came to, or an empty list if it's as if there were no hunch.
-pub spec fn Minimiser.hunch(self) -> [Size] { @narrowing.hunch }
+// The suspects, the kept changes and all that those need, or none if it's as if there were no
+// hunch.
+pub spec fn Minimiser.hunch_subset(self) -> [Size]? { @narrowing.subset() }
+
+// This is only here for importers' claims. New claims use `hunch_subset`.
+pub spec fn Minimiser.hunch(self) -> [Size] { @hunch_subset() else [] }
 
 // There's a hunch, and the first verdict was `:failed`.
 pub spec fn Minimiser.has_hunch_failed(self) -> Bool { @narrowing.has_failed() }

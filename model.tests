@@ -26,7 +26,7 @@ pub fn Model.with_all_needed(self, changes: [Int]) -> List<Size> {
 }
 
 // Returns the first proposal for these suspects, or none if it's as if there were no hunch.
-pub fn Model.hunch_for(self, suspects: [Int]) -> List<Size>? {
+pub fn Model.subset_for(self, suspects: [Int]) -> List<Size>? {
   subset = @with_all_needed(@kept + suspects)
   if suspects.is_empty() or subset == @full_list() { none } else { subset }
 }

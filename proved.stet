@@ -201,13 +201,13 @@ pub fn search_beside_no_hunch(
 
   var usual = AnySearch.new(size, needs, kept)
   var wrong = HunchSearch.new(usual, suspects)
-  if wrong.hunch.is_empty() or look_up(wrong.hunch, failing, passing) is :failed { return none }
+  if look_up((try wrong.first).subset, failing, passing) is :failed { return none }
 
-  spec hunch = wrong.hunch
+  spec first = wrong.subset() else []
   while wrong.proposal() is some(subset) {
-    invariant wrong.hunch == hunch and identical(wrong.search, usual)
+    invariant wrong.subset() == some(first) and identical(wrong.search, usual)
     invariant if wrong.history.size > 0 {
-      wrong.history[0].verdict == look_up(hunch, failing, passing)
+      wrong.history[0].verdict == look_up(first, failing, passing)
     }
 
     if wrong.trials() > 0 and usual.proposal() is some(own) {
@@ -220,7 +220,7 @@ pub fn search_beside_no_hunch(
 
     // The search with no hunch may be asked about the hunch's subset, where the other isn't.
     if usual.trials() < wrong.search.trials() and usual.proposal() is some(own) {
-      prove own == hunch
+      prove own == first
       usual = after_verdict(usual, look_up(own, failing, passing))
     }
   }
@@ -233,15 +233,15 @@ pub fn search_beside_no_hunch(
 // it.
 fn report_to(edit narrowing: HunchSearch, verdict: Verdict) {
   spec earlier = old narrowing
-  spec is_waiting = earlier.hunch.size > 0 and earlier.history.size == 0
+  spec is_waiting = earlier.subset() is not none and earlier.history.size == 0
   spec next = if is_waiting { earlier.search } else { after_verdict(earlier.search, verdict) }
 
   require not narrowing.is_finished()
   claim if not narrowing.has_failed() {
     identical(narrowing.search, next)
-      or earlier.hunch.size > 0
+      or earlier.subset() is some(first)
         and next.proposal() is some(known)
-        and known == earlier.hunch
+        and known == first
         and identical(narrowing.search, after_verdict(next, narrowing.history[0].verdict))
   }
 

@@ -87,18 +87,23 @@ pub spec fn Ties.is_just_for_all(self, suspects: [Int], set: [Int]) -> Bool {
   }
 }
 
-// The subset is the suspects, the kept changes and all that those need. It's empty instead if there
-// are no suspects, or if that would be the whole list.
-pub spec fn Ties.is_hunch_for(self, suspects: [Int], subset: [Size]) -> Bool {
-  size = @group_of.size
-  if subset.size == 0 {
-    return suspects.size == 0 or @is_just_for_all(suspects, range_list(0, size))
-  }
+// These suspects are the same as no hunch, as there are none, or they come to the whole list.
+pub spec fn Ties.is_no_hunch(self, suspects: [Int]) -> Bool {
+  suspects.size == 0 or @is_just_for_all(suspects, range_list(0, @group_of.size))
+}
 
+// The subset is one or more suspects, the kept changes and all that those need, and it isn't the
+// whole list.
+pub spec fn Ties.is_subset_for(self, suspects: [Int], subset: [Size]) -> Bool {
   suspects.size > 0
-    and subset.size < size
+    and subset.size < @group_of.size
     and @allows(subset)
     and @is_just_for_all(suspects, subset)
+}
+
+// This is only here for importers' claims, with `Minimiser.hunch`. New claims use the two above.
+pub spec fn Ties.is_hunch_for(self, suspects: [Int], subset: [Size]) -> Bool {
+  if subset.size == 0 { @is_no_hunch(suspects) } else { @is_subset_for(suspects, subset) }
 }
 
 pub spec fn Ties.are_grouped(self, one: Int, other: Int) -> Bool {

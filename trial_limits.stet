@@ -7,8 +7,8 @@ pub spec fn most_cause_trials(size: Int) -> Int {
 }
 
 // What a hunch adds to each limit on trials.
-pub spec fn extra_trials(hunch: [Int]) -> Int {
-  if hunch.size == 0 { 0 } else { 1 }
+pub spec fn extra_trials(has_hunch: Bool) -> Int {
+  if has_hunch { 1 } else { 0 }
 }
 
 // The base-2 logarithm, rounded up.
