@@ -1,7 +1,7 @@
 // The search for a list with no needs and nothing kept. It knows the items only by their positions
 // in the full list.
 
-part proofs/lone_culprit, proofs/missed_need
+part proofs/plain_lone_culprit, proofs/plain_missed_need
 
 import ./cause { Cause, is_lone_culprit, is_quick_for_any_cause }
 import ./positions { is_full_list, is_in_order }
@@ -48,7 +48,7 @@ pub type PlainSearch {
   claim every culprit in @start {
     if is_lone_culprit(@history, culprit) { @trials <= 2 * ceil_log2(@start.size) + 1 }
   }
-  claim is_on_course(@history, @current, @sweep, @start.size)
+  claim is_on_course_for_culprits(@history, @current, @sweep, @start.size)
   // So does one culprit with one missed need.
   claim is_quick_for_any_cause(@history, @start, @total)
   claim is_on_course_for_causes(@history, @current, @sweep, @start, @total)
@@ -67,7 +67,7 @@ pub fn PlainSearch.inside(take subset: List<Size>, total: Size) -> PlainSearch {
   claim result.start == old subset and result.current == old subset
 
   sweep = Sweep.first(subset.size)
-  proof causes_start_on_course(subset, total)
+  proof search_starts_on_course_for_causes(subset, total)
   PlainSearch { total, start: proof_only(subset), current: subset, sweep, tried: Tried.new() }
 }
 
@@ -121,8 +121,8 @@ pub fn PlainSearch.report(edit self, verdict: Verdict) {
 
   sweep = @sweep else never
   chunk = sweep.chunk()
-  proof trial_stays_on_course(@history, @current, sweep, @total, @start.size, verdict)
-  proof trial_keeps_causes_on_course(@history, @current, sweep, @start, @total, verdict)
+  proof trial_stays_on_course_for_culprits(@history, @current, sweep, @total, @start.size, verdict)
+  proof trial_stays_on_course_for_causes(@history, @current, sweep, @start, @total, verdict)
   @history = proof_only(@history + [Trial { subset: chunk.cut_from(@current), verdict }])
   if verdict is :failed {
     @current.remove_range(chunk.start, chunk.end)
@@ -149,16 +149,16 @@ pub fn PlainSearch.report(edit self, verdict: Verdict) {
     invariant if @sweep is some(running) { running.end <= @current.size }
     invariant @trials + most_trials(@sweep, @current.size) <= @start.size * @start.size
     invariant singles_were_tried(@tried, @sweep, @current.size)
-    invariant is_on_course(@history, @current, @sweep, @start.size)
+    invariant is_on_course_for_culprits(@history, @current, @sweep, @start.size)
     invariant is_on_course_for_causes(@history, @current, @sweep, @start, @total)
 
-    proof skip_stays_on_course(@history, @current, ahead, @total, @start.size)
-    proof skip_keeps_causes_on_course(@history, @current, ahead, @start, @total)
+    proof skip_stays_on_course_for_culprits(@history, @current, ahead, @total, @start.size)
+    proof skip_stays_on_course_for_causes(@history, @current, ahead, @start, @total)
     @sweep = ahead.next(@current.size, was_dropped: false)
   }
 
-  proof course_limits_trials(@history, @current, @sweep, @start)
-  proof course_is_quick(@history, @current, @sweep, @start, @total)
+  proof course_limits_trials_for_culprits(@history, @current, @sweep, @start)
+  proof course_limits_trials_for_causes(@history, @current, @sweep, @start, @total)
 }
 
 // The items that the last sweep has passed have each been tried alone, with no failure.

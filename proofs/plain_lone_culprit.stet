@@ -1,4 +1,5 @@
-// Why a lone culprit takes logarithmically many trials.
+// Why the plain search takes at most 2⌈log₂ n⌉ + 1 trials for a lone culprit. This is only for that
+// search. plain_missed_need.stet has the same steps, with `_for_causes` for `_for_culprits`.
 //
 // Every chunk that doesn't have the culprit is dropped, so a sweep leaves just one chunk. The next
 // sweep cuts that in two. So each halving takes at most two trials, and the empty subset one more.
@@ -7,13 +8,18 @@ part of plain_search
 
 // For each item that could still be a lone culprit, the trials so far and those that it would take
 // to finish are within the limit for the set that the search started from.
-spec fn is_on_course(history: [Trial], current: [Size], sweep: Sweep?, start_size: Int) -> Bool {
+spec fn is_on_course_for_culprits(
+  history: [Trial],
+  current: [Size],
+  sweep: Sweep?,
+  start_size: Int,
+) -> Bool {
   opaque
 
   every at in 0..current.size {
     if is_lone_culprit(history, current[at]) {
       is_halving(sweep, current.size, at)
-        and history.size + trials_to_finish(sweep, current.size) <= 2 * ceil_log2(start_size) + 1
+        and history.size + trials_to_halve(sweep, current.size) <= 2 * ceil_log2(start_size) + 1
     }
   }
 }
@@ -29,7 +35,7 @@ spec fn is_halving(next: Sweep?, size: Int, at: Int) -> Bool {
   }
 }
 
-spec fn trials_to_finish(next: Sweep?, size: Int) -> Int {
+spec fn trials_to_halve(next: Sweep?, size: Int) -> Int {
   claim result >= 0
 
   sweep = next else return 0
@@ -40,7 +46,7 @@ spec fn trials_to_finish(next: Sweep?, size: Int) -> Int {
 
 // A trial either drops a chunk that doesn't have the culprit or passes the one that does. Both
 // bring the end at least one trial closer.
-proof fn trial_stays_on_course(
+proof fn trial_stays_on_course_for_culprits(
   history: [Trial],
   current: [Size],
   sweep: Sweep,
@@ -52,9 +58,9 @@ proof fn trial_stays_on_course(
   spec later = if verdict is :failed { subset } else { current }
 
   require is_in_order(current, total), sweep.end <= current.size <= total
-  require is_on_course(history, current, sweep, start_size)
+  require is_on_course_for_culprits(history, current, sweep, start_size)
 
-  claim is_on_course(
+  claim is_on_course_for_culprits(
     history + [Trial { subset, verdict }],
     later,
     sweep.next(later.size, was_dropped: verdict is :failed),
@@ -65,13 +71,13 @@ proof fn trial_stays_on_course(
   prove every at in 0..later.size {
     if is_lone_culprit(history + [Trial { subset, verdict }], later[at]) {
       is_halving(next, later.size, at)
-        and history.size + 1 + trials_to_finish(next, later.size) <= 2 * ceil_log2(start_size) + 1
+        and history.size + 1 + trials_to_halve(next, later.size) <= 2 * ceil_log2(start_size) + 1
     }
   }
 }
 
 // A chunk that's skipped has been tried, so it has the culprit, and would have stayed anyway.
-proof fn skip_stays_on_course(
+proof fn skip_stays_on_course_for_culprits(
   history: [Trial],
   current: [Size],
   sweep: Sweep,
@@ -80,15 +86,25 @@ proof fn skip_stays_on_course(
 ) {
   require is_in_order(current, total), sweep.end <= current.size <= total
   require did_not_fail(history, sweep.chunk().cut_from(current))
-  require is_on_course(history, current, sweep, start_size)
-  claim is_on_course(history, current, sweep.next(current.size, was_dropped: false), start_size)
+  require is_on_course_for_culprits(history, current, sweep, start_size)
+  claim is_on_course_for_culprits(
+    history,
+    current,
+    sweep.next(current.size, was_dropped: false),
+    start_size,
+  )
 }
 
 // The culprit is never dropped, so the limit on the items that are left is a limit on every one.
-proof fn course_limits_trials(history: [Trial], current: [Size], sweep: Sweep?, start: [Size]) {
+proof fn course_limits_trials_for_culprits(
+  history: [Trial],
+  current: [Size],
+  sweep: Sweep?,
+  start: [Size],
+) {
   require current == start
     or any trial in history { trial.subset == current and trial.verdict is :failed }
-  require is_on_course(history, current, sweep, start.size)
+  require is_on_course_for_culprits(history, current, sweep, start.size)
   claim every culprit in start {
     if is_lone_culprit(history, culprit) { history.size <= 2 * ceil_log2(start.size) + 1 }
   }

@@ -1,4 +1,5 @@
-// Why one culprit with one missed need takes logarithmically many trials.
+// Why the plain search takes at most 6⌈log₂ n⌉ trials for one culprit with one missed need. This is
+// only for that search. It follows the steps of plain_lone_culprit.stet.
 //
 // A chunk is dropped unless it has the culprit, or the change that the missed need is for. So a
 // sweep leaves at most two chunks, and the next one cuts those into four.
@@ -66,7 +67,7 @@ spec fn trials_to_quarter(sweep: Sweep, size: Int) -> Int {
   chunks_left + if longest_repeat >= 2 { 3 } else { max(longest_repeat, 0) }
 }
 
-proof fn causes_start_on_course(start: [Size], total: Size) {
+proof fn search_starts_on_course_for_causes(start: [Size], total: Size) {
   require start.size <= total
   claim is_on_course_for_causes([], start, Sweep.first(start.size), start, total)
 }
@@ -98,7 +99,7 @@ proof fn sweep_keeps_quartering(
   log_grows((min(sweep.width, later.size) + 1) / 2, (sweep.width + 1) / 2)
 }
 
-proof fn trial_keeps_causes_on_course(
+proof fn trial_stays_on_course_for_causes(
   history: [Trial],
   current: [Size],
   sweep: Sweep,
@@ -126,7 +127,7 @@ proof fn trial_keeps_causes_on_course(
 }
 
 // A chunk that's skipped has been tried, so it would have stayed anyway.
-proof fn skip_keeps_causes_on_course(
+proof fn skip_stays_on_course_for_causes(
   history: [Trial],
   current: [Size],
   sweep: Sweep,
@@ -149,7 +150,7 @@ proof fn skip_keeps_causes_on_course(
   }
 }
 
-proof fn course_is_quick(
+proof fn course_limits_trials_for_causes(
   history: [Trial],
   current: [Size],
   sweep: Sweep?,
