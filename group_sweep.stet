@@ -15,7 +15,7 @@ part proofs/group_budget, proofs/group_culprit, proofs/group_trials
 
 import ./cause { Cause }
 import ./groups { Groups, is_without }
-import ./positions { is_in_order, is_shorter }
+import ./positions { is_in_order, is_no_longer, is_shorter }
 import ./trial_limits { ceil_log2, most_cause_trials }
 
 pub type GroupSweep {
@@ -75,7 +75,7 @@ pub fn GroupSweep.next(self, groups: Groups, left: [Size], was_dropped: Bool) ->
 
   has_dropped = @has_dropped or was_dropped
   ahead = @next_ahead(groups, was_dropped)
-  proof is_shorter(ahead, left, groups.count, 0)
+  proof is_no_longer(ahead, left, groups.count)
   if ahead.is_empty() {
     return if has_dropped { start(groups, left, is_repeat: true) } else { none }
   }

@@ -41,8 +41,7 @@ pub type PlainSearch {
   claim singles_were_tried(@tried, @sweep, @current.size)
   claim @trials == @history.size
   claim @unresolved_trials == @history.count(trial => trial.verdict is :unresolved)
-  // A search takes at most quadratically many trials.
-  claim @trials <= @start.size * @start.size
+  // The trials so far, and those that may still come, are at most quadratically many.
   claim @trials + most_trials(@sweep, @current.size) <= @start.size * @start.size
   // A lone culprit takes logarithmically many.
   claim every culprit in @start {

@@ -2,22 +2,25 @@
 
 part of positions
 
-// A list without one of its items is shorter.
+// A set that only has another's items is no longer than that one.
+pub proof fn is_no_longer(later: [Size], earlier: [Size], limit: Int) {
+  require is_in_order(later, limit), is_in_order(earlier, limit)
+  require every item in later { earlier.has(item) }
+  claim later.size <= earlier.size
+
+  pigeonhole(later, item => item, earlier)
+}
+
+// It's shorter if it also lacks one of them.
 pub proof fn is_shorter(later: [Size], earlier: [Size], limit: Int, missing: Size) {
   decreases earlier.size
   require is_in_order(later, limit), is_in_order(earlier, limit)
   require every item in later { earlier.has(item) }
-  claim later.size <= earlier.size
   claim if earlier.has(missing) and not later.has(missing) { later.size < earlier.size }
 
-  if later.size == 0 { return }
-  is_shared = later[later.size - 1] == earlier[earlier.size - 1]
-  is_shorter(
-    if is_shared { later[..later.size - 1] } else { later },
-    earlier[..earlier.size - 1],
-    limit,
-    missing,
-  )
+  if later.has(missing) { return }
+  at = earlier.find(missing) else return
+  is_no_longer(later, earlier.without(at), limit)
 }
 
 // A subset that's as long as the full list is the full list.
