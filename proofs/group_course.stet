@@ -1,5 +1,5 @@
 // Why the search's verdicts keep its sweeps closing in on one culprit, with or without a missed
-// need. group_culprit.stet follows their chunks.
+// need. group_culprit.stet follows their chunks, and the README.md in this folder has a map.
 
 part of group_search
 

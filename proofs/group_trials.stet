@@ -1,4 +1,5 @@
-// Why the sweeps of groups take at most quadratically many trials.
+// Why the sweeps of groups take at most quadratically many trials. The logarithmic limits start
+// in group_course.stet.
 
 part of group_sweep
 
@@ -16,7 +17,13 @@ pub spec fn most_group_trials(next: GroupSweep?, size: Int) -> Int {
 
 // A limit on the chunks of several groups that are offered, if nothing more is dropped.
 spec fn most_wide_chunks(sweep: GroupSweep) -> Int {
-  max(sweep.bisected_width - 2, 0) + max(2 * sweep.stride - 3, 0)
+  // Bisecting w groups offers ever narrower chunks, and only w - 2 widths are between 1 and w.
+  in_this_bisection = max(sweep.bisected_width - 2, 0)
+
+  // A stride s of two or more offers one chunk, and at most s - 2 to bisect that. Its half, rounded
+  // up, then offers at most s - 2 by this same limit. That's 2s - 3 in all.
+  in_later_strides = max(2 * sweep.stride - 3, 0)
+  in_this_bisection + in_later_strides
 }
 
 pub proof fn most_trials_grow(sweep: GroupSweep, low: Int, high: Int) {
