@@ -20,7 +20,6 @@ import ./positions { is_full_list, is_in_order, is_inside }
 import ./ties { has_what_it_needs }
 import ./trial_limits { ceil_log2, extra_trials, most_cause_trials }
 import ./trials { did_not_fail }
-import ./trials
 
 // What the caller found when it tried a subset: `:failed`, `:passed` or `:unresolved`.
 pub type Verdict = trials.Verdict
@@ -53,6 +52,13 @@ pub fn minimise<T: Copy, E>(items: [T], judge: fn([T]) -> Verdict fails E) -> Li
   claim every culprit in 0..items.size {
     if succeeds and was_only_culprit_blamed(culprit) {
       ask.calls.size <= 2 * ceil_log2(items.size) + 1 and is_picked(result, items, [culprit])
+    }
+  }
+
+  // One culprit with one missed need takes logarithmically many too.
+  claim every blamed: Cause {
+    if succeeds and blamed.is_below(items.size) and was_only_cause_blamed(blamed) {
+      ask.calls.size <= most_cause_trials(items.size)
     }
   }
 

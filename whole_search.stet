@@ -40,6 +40,15 @@ fn run_plain_search<T: Copy, E>(items: [T], judge: fn([T]) -> Verdict fails E) -
     }
   }
 
+  // The search's limit is for a cause that shows where it started, and the full list has them all.
+  prove every at in 0..items.size { narrowing.start[at] == at and narrowing.start.has(at) }
+  prove every blamed: Cause {
+    if blamed.is_below(items.size) and was_only_cause_blamed(blamed) {
+      blamed.is_possible(narrowing.history, narrowing.start, items.size)
+        and narrowing.trials <= most_cause_trials(items.size)
+    }
+  }
+
   left = pick(items, narrowing.current)
   prove is_picked(left, items, narrowing.current)
   prove every at in 0..left.size {
