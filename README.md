@@ -1,7 +1,8 @@
 # minimiser
-Somewhere in a long list of changes are the few that cause a failure. This package finds them by delta debugging. It proposes subsets of your list, in the original order, and takes your verdict on each, until it has a failing set from which no single item can be dropped.
+Somewhere in a long list of changes are the few that cause a failure, such as the edits that broke a test or the records that crash an importer. This package finds them by delta debugging. It proposes subsets of your list, in the original order, until it has a failing set from which no single change can be dropped. A change can be an item of any type.
 
-Add it to a project with `stet add PATH/TO/THIS/FOLDER local/minimiser`. Then give it a list that you've seen fail, and a function that tries a subset:
+## Running a search
+Add the package to a project with `stet add PATH/TO/THIS/FOLDER local/minimiser`. Then give `minimise` a list that you've seen fail, and a *judge*, which is your function that tries a subset and returns a verdict on it. Each subset that's tried is one *trial*. Put this in src/main.stet, and run it with `stet run`:
 
 ```stet
 import local/minimiser { Minimiser, NoSuchPosition, Verdict, minimise, minimise_with_needs }
@@ -18,13 +19,13 @@ fn main() {
 }
 ```
 
-| Verdict | Give it when the subset |
+| Verdict | When to give it |
 |-|-|
-| `:failed` | shows the failure that you're after. It becomes the current set. |
-| `:passed` | works. |
-| `:unresolved` | can't be judged, as when it doesn't build, or breaks in some other way. It's counted, and otherwise treated as a pass. |
+| `:failed` | The subset shows the failure that you're after. It becomes the *current set*, which the search goes on to narrow down. |
+| `:passed` | The subset works. |
+| `:unresolved` | The subset can't be judged, as when it doesn't build. This is counted, and otherwise treated as a pass. |
 
-To show progress, stop early, or wait for each verdict in your own way, drive a `Minimiser`:
+To show progress, stop early, or wait for each verdict in your own way, use a `Minimiser`, which goes one trial at a time:
 
 ```stet
 fn narrow_down(take edits: List<Text>, max_trials: Int) -> List<Text> {
@@ -38,26 +39,10 @@ fn narrow_down(take edits: List<Text>, max_trials: Int) -> List<Text> {
 }
 ```
 
-| Call | What it does |
-|-|-|
-| `Minimiser.new(items)` | Starts a search. It trusts that the full list fails, and never proposes it. |
-| `Minimiser.with_needs(items, needs, kept, hunch)` | Starts one that knows which changes need which, or that tries your hunch first. See below. |
-| `proposal()` | Returns the subset to try, or none at the end. It stays the same until you report. |
-| `report(verdict)` | Takes the verdict on that subset, and moves on. Call it once for each proposal, since a second call counts as the verdict on the next one. It panics if the search has finished. |
-| `current()` | Returns the smallest set that has failed so far. |
-| `free()` | Returns the changes in the current set's free groups. With no needs and nothing kept, that's all of them. |
-| `is_finished()` | Says whether the search has ended. |
-| `progress()` | Returns `total`, `remaining`, `trials` and `unresolved`, and prints as one line. |
-| `proposal_positions()`, `current_positions()`, `free_positions()` | Return the same subsets as indexes into `items`, for items that can't be copied or are too large to. |
-
-demo/main.stet is a whole program, which finds the 3 records in 1,000 that crash an importer, in 53 trials.
+`proposal()` stays the same until you report, and is none once the search has finished. For items that can't be copied, `proposal_positions()` and `current_positions()` give positions in the list, counted from 0. `stet doc local/minimiser` lists every call, and demo/main.stet is a larger example.
 
 ## Saying which changes need which
-If you know that one change doesn't build without another, or that a header has to stay, say so, and no trial is spent on a subset that can't work. `minimise_with_needs` and `Minimiser.with_needs` take these two lists, and you can leave out either:
-- `needs` has pairs of positions, counted from 0, where the first change needs the second. Either may come first in the list, and needs may form circles. A change that needs itself makes no difference.
-- `kept` has the positions of changes that must be in every subset.
-
-The order of either list, and any repeats in it, make no difference to what's proposed.
+If one change doesn't build without another, or a header has to stay, say so, and no trial is spent on a subset that can't work. `minimise_with_needs` and `Minimiser.with_needs` take two lists, and you can leave out either. `needs` has pairs of positions, where the first change needs the second. `kept` has the positions that must be in every subset.
 
 ```stet
 fn explain_failure() {
@@ -79,15 +64,10 @@ fn explain_failure() {
 }
 ```
 
-Every proposal, and the current set, has the kept changes and everything that its changes need, in the original order. Changes that need each other, directly or through others, form a *group*, and any other change is a group by itself. A group is *free* in a set if none of its changes is kept, and no other change in that set needs one of them. The search ends once it has tried dropping each single free group of the current set, with no failure. The rest of the result is only there because it's kept or needed, so look at `free()` first. Progress still counts changes, and not groups.
-
-- **Trials.** A lone culprit among n changes takes at most 2⌈log₂ n⌉ + 3, whatever the needs and the list's order. The result is that change, the kept ones and all that those need. If you've missed one need, so that a subset that breaks it passes or is unresolved, one culprit takes at most 6⌈log₂ n⌉, for n of two or more. No search takes more than n². A hunch may add one to each.
-- **Time.** Starting goes through all the changes and sorts the needs. After that, each trial only goes through the current set and its needs, however long the full list is. With one culprit and a quick judge, 100,000 changes and 200,000 needs take about a tenth of a second.
-- **Memory.** It grows with the changes and the needs, and not with the trials. On top of a plain search's, allow 120 bytes for each change if there's one culprit, or 250 if there are several. Add 16 for each need (40 while it starts), and 250 for each free group of the result. Culprits at the end of the list cost the most. With a million changes and the culprit last, a whole program peaked at 24 MB, and at 109 MB with one change kept. It took 154 MB with 20 culprits there, and about 180 MB with one culprit and two million needs.
-- **Give all the needs that you know.** This search splits the list in other places than the plain one does. So changes that only work together, and that it hasn't been told about, may be left in a result where the plain search happened to drop them.
+A need may point either way in the list, and needs may form circles. Changes that need each other, directly or through others, form a *group*, and any other change is a group by itself. A group is *free* in a set if none of its changes is kept, and no other change in that set needs one of them. Look at `free()` first, since the rest of the result is only there because it's kept or needed.
 
 ## Trying your hunch first
-If you have an idea of where the trouble is, give the same two calls a `hunch`, with or without needs. It has the positions that you suspect, counted from 0, and their order and any repeats make no difference. The first proposal is then the suspects, the kept changes and all that those need, in the original order.
+The same two calls take a `hunch`, which has the positions that you suspect. Their order and repeats make no difference. The first proposal is then the hunch's *subset*: the suspects, the kept changes and all that those need.
 
 ```stet
 fn follow_hunch() {
@@ -104,74 +84,62 @@ fn follow_hunch() {
 }
 ```
 
-- **If that trial fails,** it becomes the current set, and you're never shown a change outside it. The rest of the search keeps to the limits on trials for a list of that size. So one culprit among 8 suspects takes at most 8 trials in all, with no needs and nothing kept, however long the list is.
-- **If it passes or is unresolved,** the hunch was *wrong*, and you get the same proposals as with no hunch, in the same order. If one of those is the hunch's own subset, you aren't asked again, and your first verdict stands.
-- **If you name no suspects,** or their subset is the whole list, it's as if you gave no hunch.
+If that subset fails, the search stays inside it, though positions and the total in progress are still the full list's. Otherwise the hunch was *wrong*, and you get the same proposals as with no hunch. If one of those is the hunch's subset, you aren't asked again, and your first verdict stands. A hunch that's empty, or whose subset is the whole list, is the same as no hunch.
 
-**A hunch that fails may leave more than no hunch,** since a smaller cause outside it is never found. Say that 0 fails by itself, and so do 1, 2 and 3 together. Of six changes, no hunch leaves just 0, but a hunch of 1, 2 and 3 leaves those three.
+## Warnings
+- **Try the full list with your judge first.** The search trusts that it fails. You also get the whole list back if the failure never shows, or if no subset can be judged. If your judge's own tools break, have it `fail`, and not answer `:unresolved`.
+- **Verdicts should be repeatable,** since no subset is tried again.
+- **Report once for each proposal.** A second report counts as the verdict on the next proposal, and a report after the end panics.
+- **A smaller failing set may still exist,** such as one without two changes that can only go together.
+- **Give all the needs that you know.** Needs and kept changes make the search split the list in other places, so giving only some may leave more than giving none.
+- **If you don't give needs, list changes oldest first,** which is the opposite of `git log`. Narrowing 1,000 edits that alternate between two files down to one file's 500 takes about 2,500 trials in that order, and about 376,000 in the other. With their needs, it takes at most 23.
+- **A hunch that fails may leave more than no hunch.** Say that of six changes, 0 fails by itself, and so do 1, 2 and 3 together. No hunch leaves just 0, but a hunch of 1, 2 and 3 leaves those three.
+- **Equal items are separate changes,** so two subsets can look alike. If trials are costly, have your judge remember its answers.
 
-That trial counts in progress like any other, and may add one to each limit on trials. Progress still gives the full list's size, and positions are still those in the full list. A suspect outside the list is refused with `NoSuchPosition`, looking at the needs and the kept positions first.
+## What it costs
+A change is a *lone culprit* if a subset fails just when it has that change. A need is *missed* if you didn't give it, and a subset that breaks it passes or is unresolved. These limits are for a list of n changes in any order, and a hunch may add one to each.
 
-## What to expect
-With no needs, nothing kept and no hunch, it tries dropping halves, then quarters, and so on down to single items, from the back of the list to the front. A lone culprit among n items takes at most 2⌈log₂ n⌉ + 1 trials, if every subset can be judged. That's 41 for a million. The worst case is quadratic. Each trial copies its subset, and the search's own memory grows only with n, since it remembers verdicts as ranges and not as subsets.
+| The failure | The most trials |
+|-|-|
+| A lone culprit, with no needs and nothing kept | 2⌈log₂ n⌉ + 1, which is 41 for a million |
+| A lone culprit, with any needs and kept changes | 2⌈log₂ n⌉ + 3 |
+| One culprit and one missed need, for n of two or more | 6⌈log₂ n⌉ |
+| Anything else | n² |
 
-If changes build on each other, give their needs, or else list them oldest first, which is the opposite of `git log`. Take 1,000 edits that alternate between two files, where each only applies on top of its file's earlier ones. Narrowing them down to one file's 500 takes about 2,500 trials in that order, and about 376,000 in the other. With their needs, it takes at most 23 in either.
+Once a search has started, a trial's time goes with the current set and its needs, however long the full list is. With one culprit and a quick judge, 100,000 changes and 200,000 needs take about a tenth of a second.
 
-Dropping any one free group of the result gave a pass, or couldn't be judged. A smaller failing set may still exist, such as one without two items that can only go together. Verdicts should be repeatable, since no subset is tried again.
+Memory grows with the list, and not with the trials. Allow 400 bytes for each change and 40 for each need, on top of your items and a copy of them. That covers every case that has been measured, and most take far less.
 
-Getting the whole list back doesn't show that every item is to blame. That also happens if no subset could be judged, or if the failure never showed at all. So try the full list with your judge first, and have the judge `fail` if its own tools break, instead of answering `:unresolved`.
+## What's proved and what's only tested
+A rule that's proved holds for every list and whatever your verdicts, in `minimise`, `minimise_with_needs` and a `Minimiser`, unless its row says otherwise.
 
-## What's proved
-These rules are proved for a `Minimiser` and for a whole search, whatever the needs, the hunch and your verdicts. "Where the proofs stop", below, has the gaps that they share.
-- Each proposal, and the result, is made of your items in their original order, with no position repeated. It has the kept changes, and everything that its changes need.
-- You're never asked about the same set of positions twice.
-- The result is the full list, or a subset that you said fails.
-- By the end, you've been asked about the result without each one of its free groups, and said that none of those fail. With no needs and nothing kept, that's each single item.
-- A list of n items takes at most n² trials, or one more with a hunch.
-- If a subset fails just when it has one particular item, the result is that item, the kept ones and all that those need. That takes at most 2⌈log₂ n⌉ + 3 trials, or one more with a hunch.
-- If a subset fails just when it has one particular item and doesn't break one need that you missed, a list of two or more takes at most 6⌈log₂ n⌉ trials, or one more with a hunch.
-- The same needs and kept changes give the same proposals, whatever their order and repeats, and with or without changes that need themselves.
-- With a hunch, the first proposal is the suspects, the kept changes and all that those need, unless there are no suspects or that's the whole list.
-- Once a hunch has failed, you're never shown a change outside its subset.
-- If your verdicts are repeatable, a wrong hunch gives the same result as no hunch, and costs at most one more trial.
-- A search is refused just when a position is outside the list, and before any trial.
-- Once a search has started, the package never panics, unless you report after the end. `minimise` and `Minimiser.new` don't panic while starting either.
+| Rule | How it's checked |
+|-|-|
+| Each proposal, the current set and the result are your items in their original order, with no position repeated. They have the kept changes, and everything that their changes need. | This is proved. |
+| You're never asked about the same positions twice. | This is proved. |
+| The current set and the result are the full list, or a subset that you said fails. | This is proved. |
+| Each proposal is a smaller part of the current set, and nothing smaller than that set has failed. | This is proved for a `Minimiser`. That the other two calls ask just what it would is only tested. |
+| By the end, the result has been tried without each of its free groups, and none of those trials failed. With no needs and nothing kept, that's each single item. | This is proved, but finding the groups is only tested. |
+| With a lone culprit, the result is that change, the kept ones and all that those need. | This is proved, but finding the groups is only tested. |
+| `free()` has just the changes in the current set's free groups. | This is proved, but finding the groups is only tested. |
+| A search keeps to the four limits on trials above. | This is proved, for the first three as long as the judge's own calls succeed. The first limit is only tested for `minimise_with_needs`, and for a culprit that has copies in the list. |
+| The order and repeats of needs and kept positions, and changes that need themselves, don't affect the proposals. | The inner search is proved to start in the same state. That the calls make no other use of those lists is only tested. |
+| A hunch's subset is the first proposal. | This is proved, but finding the groups is only tested. |
+| Once a hunch has failed, you're never shown a change outside its subset. | This is proved. |
+| The rest of that search keeps to the limits for a list of the subset's size. | This is proved for a `Minimiser`, and only tested for `minimise_with_needs`. |
+| With repeatable verdicts, a wrong hunch gives the same result as no hunch, for at most one more trial. | This is proved of the inner search. That the calls set it up alike with and without a hunch, and that the usual proposals follow in order, are only tested. |
+| A search is refused just when a position is outside the list, and before any trial. | This is proved. |
+| A refusal names the first such position. | A `Minimiser` is proved to name one of them. The rest is only tested. |
+| `progress()` counts the changes in the list and in the current set, your verdicts, and those that were unresolved. | This is proved. Its wording is only tested. |
+| A search ends if your judge's calls do. | This is proved. |
+| The search gets your judge's verdicts unchanged. Apart from a refusal, it fails just when the judge does, and asks nothing more. | This is proved for `minimise`. For `minimise_with_needs`, the rules are proved of what its search receives, and passing the judge's answers on is only tested. |
+| The package never panics, unless you report after the end, which is checked on every call. | This is proved, apart from finding the groups and a count of 2^63 trials. So a caller can say `must only panic explicitly`, but not `must not panic`. |
+| An unresolved trial steers the search as a pass does, and a list with no free group is finished from the start. | These are only tested. |
+| With a few culprits or missed needs, the trials stay few, and a long chain doesn't go one change at a time. | These are only tested, as are the trials for changes that build on each other. |
+| Time and memory are as given above. | Large searches are timed, and memory is tested to grow linearly. The bytes were measured by hand. |
 
-For a `Minimiser`, these are proved too:
-- Whenever you stop, the current set keeps the rules above on order, needs and a failed hunch. It's the full list or a subset that you said fails, and nothing smaller has failed.
-- Each proposal is the current set without one or more of its items, so it's never the full list.
-- With no needs and nothing kept, a lone culprit takes at most 2⌈log₂ n⌉ + 1 trials, or one more with a hunch.
-- After a hunch that fails, the rest of the search keeps to the limits for a list of that subset's size.
-- `free()` has just the changes in the current set's free groups.
-- In `progress()`, `total` and `remaining` are the sizes of the list and of the current set, `trials` counts the verdicts, and `unresolved` counts those that were `:unresolved`.
-- A refusal names a position that you gave, and that's outside the list.
-- `report` never loops forever.
+The groups come from Stet's `graph` library, before any trial, and only if there are needs or kept changes. If it put unrelated changes in one group, a result, `free()` or a hunch's subset could have more than the rules say. It may panic on more than 2^30 changes or needs. That every group has a change, and comes after those that it needs, is checked on every call.
 
-For a whole search, these are proved too:
-- It ends if the judge's calls do. Apart from a refusal, it fails just when the judge does.
-- `minimise` finds a lone culprit in at most 2⌈log₂ n⌉ + 1 trials, and asks nothing more once the judge has failed.
-- If `minimise` is given a list that fails, and a repeatable judge that only looks at the subset, the result fails too, and doesn't without any one of its items.
+The search only handles positions, so its proofs hold for any type of item. The step from positions to items, the loops that call your judge, and the rule on panics are proved for Int, and tested for other types. The proofs also assume that your judge doesn't call `minimise` or `minimise_with_needs` itself. One that calls `minimise` is only tested.
 
-### Where the proofs stop
-- Finding the groups is only tested. The proofs would allow unrelated changes to be put in one group, and then a result, `free()` or a hunch's subset could have more than the rules say. This doesn't affect `minimise`, or a `Minimiser` with no needs and nothing kept.
-- The groups come from Stet's `graph` library, before any trial. It may panic on more than 2^30 changes or needs, and isn't proved never to panic otherwise. That every group has a change, and comes after all those that it needs, is checked on every call.
-- For `minimise_with_needs`, the rules are proved of the verdicts that its search receives. That your judge's verdicts and failures get there unchanged is only tested. For `minimise`, that's proved too.
-- The rule about a wrong hunch is proved of the inner search that `Minimiser` and `minimise_with_needs` share. That they set it up in the same way with a hunch as without one is only tested.
-- The rule about order and repeats is proved of that inner search too, which starts in the same state either way. That the two calls make no other use of those lists is only tested.
-- The search only handles positions, so its proofs hold for any type of item. The step from positions to items is proved for Int and, apart from a whole search and `free()`, for Text. A whole search's own loop, and that nothing panics, are proved for Int.
-- Equal items count as different changes, so a list with duplicates can be shown subsets that look alike. If those trials are costly, have your judge remember its answers. If the list has copies of a lone culprit, the limit on its trials is tested but not proved.
-- The claims about what a judge is asked assume that it doesn't run a whole search itself. One that calls `minimise` is only tested.
-- Nothing checks that the full list fails, that your verdicts are repeatable, or that you tried the subset that you report on.
-- The limits count trials. Nothing is proved about time or memory.
-- The count of trials would panic at 2^63. No search gets there, but the package can't be called from code that says `must not panic`. `must only panic explicitly` works.
-
-`stet prove` notes that it hasn't proved the steps inside `minimise` and `minimise_with_needs`, "since this program doesn't build their code". That's about the demo, which doesn't call them. They're proved through proved.stet, in the same run.
-
-### What's only tested or checked
-- The progress line's wording, that an unresolved trial steers the search as a pass does, that the search remembers at most 3n ranges, and the trial counts for several culprits or for changes that build on each other are only tested.
-- With needs, these are only tested: that a list with no free group is finished from the start, that a long chain goes in few trials with several culprits or missed needs, that memory stays linear, and which position a whole search names when it refuses one.
-- With a hunch, these are only tested: that the proposals after a wrong one are the usual ones in the usual order, which position is named if several are outside the list, and that a whole search keeps to the lower limits after one that fails.
-- That `minimise_with_needs` asks just what a `Minimiser` would is only tested. So is its limit of 2⌈log₂ n⌉ + 1 with no needs and nothing kept.
-- test/readme.sh adds the package to a new project, and runs this page's examples there. test/importer.sh proves, builds and runs a program that has other item types and judges, a list of a million items, and one of 100,000 with 200,000 needs, which it times. It runs both sizes with hunches too. test/timed.sh times a missed need among 100,000 changes, and small trials in a list of a million. `stet test --scripts` runs all three.
-- slow/prove_deps.sh proves all of the package's claims again in a project that adds it. It takes over a minute, so run it by hand after changing a proof.
-- The rule against reporting after the end is checked on every call.
+To check all this, run `stet prove --thorough` and `stet test --thorough --scripts`, which also runs this page's examples. Read proofs/README.md before you change a proof.
