@@ -111,6 +111,8 @@ pub fn Groups.members(self, set: [Size], among: [Size]) -> List<Size> {
 
   in_set = Marks.of(set, @count, lookups: among.size)
   found = among.filter(at => in_set.has(@group_of[at]))
+
+  // The filter keeps the order, and the marks stand for the set.
   prove is_in_order(found, @group_of.size)
   prove every at in among { found.has(at) == set.has(@group_of[at]) }
   found
@@ -217,6 +219,8 @@ pub fn Groups.not_needed_by(self, staying: [Size], set: [Size]) -> List<Size> {
   }
 
   rest = set.filter(group => not held.has(group))
+
+  // This turns the loop's facts about the marks into facts about the result.
   prove every group in set { rest.has(group) == not held.has(group) }
   rest
 }

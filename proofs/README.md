@@ -34,4 +34,4 @@ One argument covers both limits there, because a lone culprit is a `Cause` whose
 ## After you change a proof
 A proof can pass here and fail in a project that adds the package, so run both scripts in ../slow, from the project's top.
 
-`stet prove` notes that it hasn't proved the steps of the whole searches, "since this program doesn't build their code". That's about the demo, which doesn't call them. They're proved through proved.stet, in the same run.
+`stet prove` notes that it hasn't proved the steps in whole_search.stet, "since this program doesn't build their code". That's about the demo, which doesn't call them. They're proved through proved.stet, in the same run.

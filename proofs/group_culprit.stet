@@ -275,6 +275,7 @@ pub proof fn sweep_keeps_closing_in(
   )
 
   if rest.size > 0 {
+    // The sweep goes on, and whatever it's bisecting still has to stay.
     prove next is some(ongoing)
       and (ongoing.bisected_width == 0 or has_to_stay(ongoing.bisected(), blamed, later))
   } else if was_dropped or sweep.has_dropped {

@@ -96,6 +96,8 @@ proof fn sweep_keeps_quartering(
   prove was_dropped
     or tried.has(blamed.culprit) and not subset.has(blamed.culprit)
     or tried.has(blamed.needed) and not subset.has(blamed.needed)
+
+  // A set that has shrunk may get narrower chunks, and those take no more halvings.
   log_grows((min(sweep.width, later.size) + 1) / 2, (sweep.width + 1) / 2)
 }
 
