@@ -13,7 +13,26 @@ cd "$work/importer"
 stet add "$package" local/minimiser
 
 cat >src/main.stet <<'END'
-import local/minimiser { Minimiser, Need, Ties, Trial, Verdict, is_picked }
+must only panic explicitly
+
+import local/minimiser { Minimiser, Need, Ties, Trial, Verdict, is_picked, minimise, minimise_with_needs }
+
+fn blame_7(subset: [Int]) -> Verdict {
+  if subset.has(7) { :failed } else { :passed }
+}
+
+fn find_7(items: [Int]) -> List<Int> {
+  claim if items.has(7) { result.has(7) }
+  claim terminates
+
+  minimise(items, subset => blame_7(subset))
+}
+
+fn find_7_under_header(items: [Int]) -> List<Int> {
+  claim if succeeds { result.size >= 1 }
+
+  minimise_with_needs(items, subset => blame_7(subset), kept: [0])
+}
 
 fn start_plain(take items: List<Int>) -> Minimiser<Int> {
   claim result.is_plain() and result.hunch().size == 0 and not result.has_hunch_failed()
@@ -77,6 +96,7 @@ fn outcome(search: Minimiser<Int>) -> List<Int> {
 }
 
 fn main() {
+  Console.print("{find_7([6, 7])} {find_7_under_header([6, 7])}")
   var search = start([10, 20, 30], [(2, 1)], [], [2])
   while next(search) is some(subset) { answer(edit search, if subset.has(1) { :failed } else { :passed }) }
   Console.print("{outcome(search)} {trials(search)} {trials(start_plain([10]))}")
